@@ -1,0 +1,21 @@
+# Notes
+
+## Open questions about the spec
+- **Can a substitution replace several characters at once?** The spec's examples replace one. Here
+  it can, since "e" with a combining accent, "\r\n" and "Street" all need that. Such a match has to
+  lie wholly in the original text, or wholly in one replacement. If it could straddle the edge of a
+  replacement, no program could always find the best version (that's general string rewriting).
+- **What if no budget would work?** The spec has two outcomes. There's a third, for text with a
+  character that no chain of substitutions gets rid of, and it names that character.
+- **May an allowed character be replaced?** Here it may, as when a wide "€" becomes "E" to save a
+  unit.
+
+## Rules that must always hold
+1. The device is never sent a character that it doesn't accept.
+2. The output never takes more units than the budget.
+3. The output is my text, changed only by substitutions that I listed, and its penalty is the sum
+   of theirs.
+4. No other choice of substitutions fits with a lower total penalty.
+5. Text that's already allowed and within the budget comes back unchanged.
+6. Text is refused only if nothing fits. The smallest budget that I'm told would work, and one unit
+   less wouldn't.
