@@ -1,0 +1,20 @@
+fn deletion(from: Str, penalty: Int = 1) -> Substitution { Substitution { from, to: "", penalty } }
+
+test "every rule that matches is found, in the order of the list" {
+  book = Rulebook.new(["éa", "a", "é", "éab", "é"].map(from => deletion(from)))
+  text = "éaxé".char_list()
+  expect book.matches_at(text, 0) == [0, 2, 4]
+  expect book.matches_at(text, 1) == [1]
+  expect book.matches_at(text, 2) == []
+  expect book.matches_at(text, 3) == [2, 4]
+}
+
+test "a substitution has to replace something" {
+  expect Rulebook.new([deletion("a"), deletion("")]) fails :empty_from(1)
+  expect "{InvalidSubstitution.empty_from(1)}" == "substitution 1 has nothing to replace"
+}
+
+test "a penalty can be zero, but not negative" {
+  expect Rulebook.new([deletion("a", 0), deletion("b", -1)]) fails :negative_penalty(1)
+  expect "{InvalidSubstitution.negative_penalty(1)}" == "substitution 1 has a negative penalty"
+}
