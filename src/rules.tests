@@ -18,3 +18,10 @@ test "a penalty can be zero, but not negative" {
   expect Rulebook.new([deletion("a", 0), deletion("b", -1)]) fails :negative_penalty(1)
   expect "{InvalidSubstitution.negative_penalty(1)}" == "substitution 1 has a negative penalty"
 }
+
+test "the reachable rules are those on a chain from the text, even one that's a cycle" {
+  pairs = [("c", "a"), ("x", "a"), ("b", "cc"), ("a", "b")]
+  book = Rulebook.new(pairs.map(((from, to)) => Substitution { from, to, penalty: 0 }))
+  expect book.reachable_from("-a-".char_list()) == [3, 2, 0]
+  expect book.reachable_from("--".char_list()) == []
+}

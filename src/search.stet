@@ -1,0 +1,89 @@
+// Finds the frontier of a text, by dynamic programming.
+//
+// A scan goes through a text from its end, and builds the frontier for each position from those
+// after it. To use a rule it needs the frontier of that rule's replacement, and so the replacements
+// are scanned first, over and over, until none of their frontiers improves.
+
+import ./alphabet { Alphabet }
+import ./frontiers { Candidate, Cost, Goal, Replacement, merge }
+import ./rules { Rulebook }
+
+// The frontier of each rule's replacement. A rule is absent until there's a way to write that.
+type Expansions = Map<Size, List<Candidate>>
+
+// Returns the plans that the goal keeps, of all those that write the text in the alphabet.
+pub fn search(alphabet: Alphabet, book: Rulebook, goal: Goal, text: [Char]) -> List<Candidate> {
+  expansions = expand(alphabet, book, goal, book.reachable_from(text))
+  scan(alphabet, book, goal, expansions, text)
+}
+
+// As in Bellman-Ford, each pass follows the chains at least one link further. Going round a cycle
+// never helps, so there's at most one pass for each rule, and one more that finds nothing.
+fn expand(alphabet: Alphabet, book: Rulebook, goal: Goal, reachable: [Size]) -> Expansions {
+  var expansions = Expansions()
+  loop {
+    var has_improved = false
+
+    // The ends of the chains come first, so that two passes are usually enough.
+    for index in reverse reachable {
+      found = scan(alphabet, book, goal, expansions, book.rules[index].to)
+      if not found.all(candidate => is_known(goal, expansions, index, candidate.cost)) {
+        expansions[index] = found
+        has_improved = true
+      }
+    }
+
+    if not has_improved { return expansions }
+  }
+}
+
+fn is_known(goal: Goal, expansions: Expansions, index: Size, cost: Cost) -> Bool {
+  expansions.get(index) is some(known) and known.any(other => goal.covers(other.cost, cost))
+}
+
+// Returns the frontier of a text, using only the expansions that are known so far.
+fn scan(
+  alphabet: Alphabet,
+  book: Rulebook,
+  goal: Goal,
+  expansions: Expansions,
+  text: [Char],
+) -> List<Candidate> {
+  var suffixes = List.filled(text.size + 1, List<Candidate>())
+  suffixes[text.size] = [Candidate { cost: Cost { width: 0, penalty: 0 }, plan: :unchanged }]
+  for at in reverse 0..text.size {
+    suffixes[at] = frontier_at(alphabet, book, goal, expansions, text, at, suffixes)
+
+    // No earlier step reaches this far. Keeping it would take memory for the text's size squared.
+    if book.longest_step <= text.size - at { suffixes[at + book.longest_step] = [] }
+  }
+
+  suffixes.swap_remove(0)
+}
+
+// Tries each step from this position. Keeping the character comes first, so that it wins a tie.
+fn frontier_at(
+  alphabet: Alphabet,
+  book: Rulebook,
+  goal: Goal,
+  expansions: Expansions,
+  text: [Char],
+  at: Size,
+  suffixes: [List<Candidate>],
+) -> List<Candidate> {
+  var frontier = List<Candidate>()
+  if alphabet.width_of(text[at]) is some(width) {
+    frontier = merge(goal, frontier, :keep(width), suffixes[at + 1])
+  }
+
+  for index in book.matches_at(text, at) {
+    rule = book.rules[index]
+    inners = expansions.get(index) else continue
+    for inner in inners {
+      how = Replacement { at, rule: index, penalty: rule.penalty, inner }
+      frontier = merge(goal, frontier, :replace(how), suffixes[at + rule.from.size])
+    }
+  }
+
+  frontier
+}
