@@ -87,3 +87,20 @@ fn frontier_at(
 
   frontier
 }
+
+// For a text that no plan can write, returns the furthest position that a plan can get to.
+pub fn obstacle(alphabet: Alphabet, book: Rulebook, text: [Char]) -> Size {
+  expansions = expand(alphabet, book, :narrowest, book.reachable_from(text))
+  var is_reached = List.filled(text.size + 1, false), furthest: Size = 0
+  is_reached[0] = true
+  for at, char in text {
+    if not is_reached[at] { continue }
+    furthest = at
+    if alphabet.width_of(char) is not none { is_reached[at + 1] = true }
+    for index in book.matches_at(text, at) {
+      if expansions.has(index) { is_reached[at + book.rules[index].from.size] = true }
+    }
+  }
+
+  furthest
+}

@@ -1,0 +1,71 @@
+const letters = "abcdefghijklmnopqrstuvwxyzABCDEFGHIJKLMNOPQRSTUVWXYZ0123456789 ."
+
+fn device(rows: [(Str, Str, Int)], wide: Str = "") -> Fitter {
+  substitutions = rows.map(((from, to, penalty)) => Substitution { from, to, penalty })
+  Fitter.new(Alphabet.new(letters, wide), substitutions)
+}
+
+fn fitted(text: Str, width: Int, penalty: Int) -> Fitted { Fitted { text, width, penalty } }
+
+test "a tighter budget costs more, until nothing fits" {
+  printer = device([("é", "e", 1), ("€", "EUR", 1), ("€", "E", 4), (" ", "", 2)])
+  expect printer.fit("café 5€", Int.max_value()) == fitted("cafe 5EUR", 9, 2)
+  expect printer.fit("café 5€", 9) == fitted("cafe 5EUR", 9, 2)
+  expect printer.fit("café 5€", 8) == fitted("cafe5EUR", 8, 4)
+  expect printer.fit("café 5€", 7) == fitted("cafe 5E", 7, 5)
+  expect printer.fit("café 5€", 6) == fitted("cafe5E", 6, 7)
+  expect printer.fit("café 5€", 5) fails :too_long(6)
+}
+
+test "text that's allowed and fits is unchanged, even if a substitution is free" {
+  pager = device([("a", "", 0), ("€", "E", 0)], wide: "€")
+  expect pager.fit("a€", each(3, 4, Int.max_value())) == fitted("a€", 3, 0)
+}
+
+test "a wide character takes two units, and may be replaced to save one" {
+  pager = device([("€", "E", 3)], wide: "€")
+  expect pager.fit("5€", 2) == fitted("5E", 2, 3)
+  expect pager.fit("5€", 1) fails :too_long(2)
+}
+
+test "a chain adds up its penalties, and can beat a direct substitution" {
+  printer = device([("ǽ", "ae", 9), ("ǽ", "æ", 1), ("æ", "aé", 2), ("é", "e", 4)])
+  expect printer.fit("ǽ", 2) == fitted("ae", 2, 7)
+}
+
+test "the choice is made across the whole text, where the best saving per unit would lose" {
+  printer = device([("abcd", "a", 6), ("xyz", "x", 5), ("uvw", "u", 5), ("q", "", 9)])
+  expect printer.fit("abcdxyzuvwq", 7) == fitted("abcdxuq", 7, 10)
+}
+
+test "several characters can be replaced at once, but not across the edge of a replacement" {
+  printer = device([("e\u{301}", "e", 1), ("…", "...", 0), ("..", ".", 1)])
+  expect printer.fit("cafe\u{301}", 4) == fitted("cafe", 4, 1)
+  expect printer.fit("…", 2) == fitted("..", 2, 1)
+  expect printer.fit("….", 2) fails :too_long(3)
+}
+
+test "a tie goes to the narrower version, then keeps the earlier text, then follows the list" {
+  expect device([("é", "ee", 1), ("é", "e", 1)]).fit("é", 9) == fitted("e", 1, 1)
+  expect device([(" ", "", 1)]).fit("a b c d", 6) == fitted("a b cd", 6, 1)
+  expect device([("é", "E", 1), ("é", "e", 1)]).fit("é", 9) == fitted("E", 1, 1)
+}
+
+test "empty text fits in no space, and nothing fits in less" {
+  printer = device([("é", "", 1)])
+  expect printer.fit("", 0) == fitted("", 0, 0)
+  expect printer.fit("é", 0) == fitted("", 0, 1)
+  expect printer.fit(each("", "é"), each(-1, Int.min_value())) fails :too_long(0)
+}
+
+test "text that can't be written names the first character in the way" {
+  printer = device([("é", "e", 1), ("☃", "❄", 1), ("\r\n", " ", 0)])
+  expect printer.fit("é☃ß", each(0, 99)) fails :unwritable(Obstacle { char: '☃', position: 1 })
+  expect printer.fit("\r\n\n", 99) fails :unwritable(Obstacle { char: '\n', position: 2 })
+}
+
+test "a failure says what to do about it" {
+  expect "{FitError.too_long(6)}" == "the text needs a budget of at least 6"
+  expect "{FitError.unwritable(Obstacle { char: 'ß', position: 2 })}"
+    == "U+00DF at position 2 can't be written in the alphabet"
+}
