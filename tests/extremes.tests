@@ -1,0 +1,67 @@
+// Tables and texts at sizes that random tests don't reach.
+
+import fitter { Alphabet, Fitted, Fitter, Substitution }
+
+const alphabet = Alphabet.new("ab ")
+
+// A character that isn't allowed. There's one for each level of a chain.
+fn symbol(level: Int) -> Text {
+  Text.from_chars([Char.of(u32(0x1_0000 + level)) else panic("too many levels")])
+}
+
+// Each symbol becomes `copies` of the one below it, and the lowest becomes any of the endings.
+fn chain(levels: Int, copies: Int, endings: [(Str, Int)]) -> List<Substitution> {
+  var table = endings.map(((to, penalty)) => Substitution { from: symbol(0), to, penalty })
+  for level in 1..=levels {
+    table.push(Substitution {
+      from: symbol(level),
+      to: symbol(level - 1).repeat(copies),
+      penalty: 0,
+    })
+  }
+
+  table
+}
+
+test "a very long chain is followed to its end" {
+  device = Fitter.new(alphabet, chain(50_000, 1, [("a", 1)]))
+  expect device.fit(symbol(50_000), 1) == Fitted { text: "a", width: 1, penalty: 1 }
+}
+
+test "the smallest budget is found without writing the text" {
+  device = Fitter.new(alphabet, chain(63, 2, [("a", 1), ("bb", 0)]))
+  expect device.fit(symbol(62), 160) fails :too_long(smallest) and smallest == 1 << 62
+  expect device.fit(symbol(63), each(160, Int.max_value())) fails :overflow
+}
+
+test "a chain that branches and then deletes everything is quick" {
+  device = Fitter.new(alphabet, chain(60, 2, [("", 1), ("a", 0)]))
+  expect device.fit(symbol(60), 3) == Fitted { text: "aaa", width: 3, penalty: (1 << 60) - 3 }
+}
+
+test "a choice that's too wide to count doesn't hide one that fits" {
+  way_out = Substitution { from: symbol(80), to: "b", penalty: 5 }
+  device = Fitter.new(alphabet, chain(80, 2, [("a", 0)]) + [way_out])
+  expect device.fit(symbol(80), 9) == Fitted { text: "b", width: 1, penalty: 5 }
+}
+
+test "a total penalty is exact, or else it's reported as too large" {
+  huge = Int.max_value() - 1
+  device = Fitter.new(alphabet, chain(0, 1, [("a", huge), ("bb", 1)]))
+  expect device.fit(symbol(0), 1) == Fitted { text: "a", width: 1, penalty: huge }
+  expect device.fit(symbol(0).repeat(2), 2) fails :overflow
+  expect device.fit(symbol(0).repeat(2), 4) == Fitted { text: "bbbb", width: 4, penalty: 2 }
+}
+
+test "a long text is quick when the budget forces no trade" {
+  device = Fitter.new(alphabet, chain(0, 1, [("a", 2), ("bb", 1)]))
+  text = "{symbol(0)} ".repeat(100_000)
+  expect device.fit(text, 300_000).text == "bb ".repeat(100_000)
+  expect device.fit(text, 199_999) fails :too_long(200_000)
+}
+
+test "a page of text is fitted when every word offers a trade" {
+  device = Fitter.new(alphabet, chain(0, 1, [("a", 2), ("bb", 1)]))
+  page = device.fit("{symbol(0)} ".repeat(1000), 2400)
+  expect page.width == 2400 and page.penalty == 400 + 600 * 2 and page.text.count("bb") == 400
+}
