@@ -28,10 +28,59 @@ pub type Rulebook {
   // The most characters that one step uses up. It's at least 1, for a character that's kept.
   pub readonly longest_step: Size,
 }
+  claim @longest_step >= 1 and every rule in @rules { rule.from.size <= @longest_step }
+  claim is_indexed(@rules, @by_first_char)
+
+spec fn is_indexed(rules: [Rule], by_first_char: Map<Char, List<Size>>) -> Bool {
+  (every index, rule in rules {
+    by_first_char.get(rule.from[0]) is some(indexes) and indexes.has(index)
+  })
+    and every _, indexes in by_first_char {
+      every index in indexes { index < rules.size }
+    }
+}
+
+pub spec fn Rule.is_for(self, substitution: Substitution) -> Bool {
+  @from == substitution.from.char_list()
+    and @to == substitution.to.char_list()
+    and @penalty == substitution.penalty
+}
+
+// Whether there's a rule with this index, and its `from` is in the text at this position.
+pub spec fn matches(rules: [Rule], index: Int, text: [Char], at: Int) -> Bool {
+  0 <= index < rules.size
+    and 0 <= at <= text.size - rules[index].from.size
+    and text[at..at + rules[index].from.size] == rules[index].from
+}
+
+// Whether the list has every rule that matches anywhere in the text.
+pub spec fn has_matches(indexes: [Size], rules: [Rule], text: [Char]) -> Bool {
+  every at in 0..text.size {
+    every index in 0..rules.size {
+      if matches(rules, index, text, at) { indexes.has(index) }
+    }
+  }
+}
+
+// Whether the list has every rule that a chain can go on to, from one that's in it.
+pub spec fn is_closed(indexes: [Size], rules: [Rule]) -> Bool {
+  every index in indexes {
+    index < rules.size and has_matches(indexes, rules, rules[index].to)
+  }
+}
 
 pub fn Rulebook.new(substitutions: [Substitution]) -> Rulebook fails InvalidSubstitution {
+  claim fails == substitutions.any(each => each.from.is_empty() or each.penalty < 0)
+  claim if succeeds {
+    result.rules.size == substitutions.size
+      and every index, rule in result.rules { rule.is_for(substitutions[index]) }
+  }
+
   var rules = List<Rule>(), by_first_char = Map<Char, List<Size>>(), longest_step: Size = 1
   for index, substitution in substitutions {
+    invariant rules.size == index and every i, rule in rules { rule.is_for(substitutions[i]) }
+    invariant is_indexed(rules, by_first_char)
+
     from = substitution.from.char_list()
 
     // This would match everywhere, and could only add text.
@@ -51,6 +100,10 @@ pub fn Rulebook.new(substitutions: [Substitution]) -> Rulebook fails InvalidSubs
 // Returns the rules whose `from` is in the text at this position, in the order they were listed.
 pub fn Rulebook.matches_at(self, text: [Char], at: Size) -> List<Size> {
   require at < text.size
+  claim every index in result { matches(@rules, index, text, at) }
+  claim every index in 0..@rules.size {
+    if matches(@rules, index, text, at) { result.has(index) }
+  }
 
   candidates = @by_first_char.get(text[at]) else return []
   candidates.filter(index => text[at..].starts_with(@rules[index].from))
@@ -59,9 +112,18 @@ pub fn Rulebook.matches_at(self, text: [Char], at: Size) -> List<Size> {
 // Returns the rules that match in the text, then those that match in their replacements, and so on.
 // A search looks at no others, so a large table costs a short text nothing.
 pub fn Rulebook.reachable_from(self, text: [Char]) -> List<Size> {
+  claim has_matches(result, @rules, text) and is_closed(result, @rules)
+
   var found = Set<Size>(), done: Size = 0
   @add_matches(text, edit found)
   while done < found.size {
+    invariant every index in found.keys() { index < @rules.size }
+    invariant has_matches(found.keys(), @rules, text)
+    invariant done <= found.size
+    invariant every i in 0..done {
+      has_matches(found.keys(), @rules, @rules[found.keys()[i]].to)
+    }
+
     @add_matches(@rules[found.key_at(done)].to, edit found)
     done += 1
   }
@@ -70,7 +132,17 @@ pub fn Rulebook.reachable_from(self, text: [Char]) -> List<Size> {
 }
 
 fn Rulebook.add_matches(self, text: [Char], edit found: Set<Size>) {
+  claim (old found).keys().is_prefix_of(found.keys())
+  claim every index in found.keys() { (old found).has(index) or index < @rules.size }
+  claim has_matches(found.keys(), @rules, text)
+
   for at in 0..text.size {
-    for index in @matches_at(text, at) { found.add(index) }
+    invariant every earlier in 0..at {
+      every index in 0..@rules.size {
+        if matches(@rules, index, text, earlier) { found.has(index) }
+      }
+    }
+
+    found.extend(@matches_at(text, at))
   }
 }
