@@ -1,6 +1,6 @@
 // A plan is one choice of substitutions for a text, from some position to its end.
 
-import ./rules { Rule }
+import ./rules { Rule, matches }
 
 // The search holds many plans that end alike, so they share their changes.
 pub type Plan = unchanged | changed(Frozen<Change>)
@@ -21,15 +21,53 @@ pub data Change {
   rest: Plan,
 }
 
+// The next three functions say what a plan means, and the package's claims rest on them.
+
+// Whether each change uses a listed rule where it matches, and they're in order and don't overlap.
+pub spec fn Plan.is_valid(self, rules: [Rule], text: [Char], start: Int) -> Bool {
+  :changed(change) = self else return 0 <= start <= text.size
+  if not (0 <= start <= change.at and matches(rules, change.rule, text, change.at)) { return false }
+  rule = rules[change.rule]
+  change.inner.is_valid(rules, rule.to, 0)
+    and change.rest.is_valid(rules, text, change.at + rule.from.size)
+    and (not change.leaves_nothing or change.inner.output(rules, rule.to, 0).size == 0)
+}
+
+// What a valid plan makes of the text from `start` on.
+pub spec fn Plan.output(self, rules: [Rule], text: [Char], start: Int) -> [Char] {
+  if not (0 <= start <= text.size) { return [] }
+  :changed(change) = self else return text[start..]
+  if not (start <= change.at and matches(rules, change.rule, text, change.at)) { return [] }
+  rule = rules[change.rule]
+  text[start..change.at]
+    + change.inner.output(rules, rule.to, 0)
+    + change.rest.output(rules, text, change.at + rule.from.size)
+}
+
+// The sum of the penalties of every rule that a valid plan uses, each time that it uses it.
+pub spec fn Plan.penalty(self, rules: [Rule]) -> Int {
+  claim result >= 0
+
+  :changed(change) = self else return 0
+  if change.rule >= rules.size { return 0 }
+  rules[change.rule].penalty + change.inner.penalty(rules) + change.rest.penalty(rules)
+}
+
 // The end of a text or of a replacement, which has yet to be written.
 type Part { text: [Char], start: Size, plan: Plan }
 
 // Returns the text with the plan's changes made. It keeps its own stack, so that a chain can be of
 // any length.
 pub fn apply(rules: [Rule], text: [Char], plan: Plan) -> List<Char> {
+  proved require plan.is_valid(rules, text, 0)
+  claim result == plan.output(rules, text, 0)
+
   var written = List<Char>()
   var pending: List<Part> = [Part { text, start: 0, plan }]
   while pending.pop() is some(part) {
+    invariant every each in pending { each.plan.is_valid(rules, each.text, each.start) }
+    invariant written + unwritten(rules, pending) == plan.output(rules, text, 0)
+
     match part.plan {
       :unchanged => written.extend(part.text[part.start..])
       :changed(change) => {
@@ -44,4 +82,9 @@ pub fn apply(rules: [Rule], text: [Char], plan: Plan) -> List<Char> {
   }
 
   written
+}
+
+spec fn unwritten(rules: [Rule], pending: [Part]) -> [Char] {
+  top = pending.last() else return []
+  top.plan.output(rules, top.text, top.start) + unwritten(rules, pending[..pending.size - 1])
 }
