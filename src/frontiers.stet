@@ -10,7 +10,7 @@ pub const too_large = Int.max_value()
 
 pub data Cost { width: Amount, penalty: Amount }
 
-fn Cost.plus(self, other: Cost) -> Cost {
+pub fn Cost.plus(self, other: Cost) -> Cost {
   Cost {
     width: @width.saturating_add(other.width),
     penalty: @penalty.saturating_add(other.penalty),
@@ -23,7 +23,7 @@ pub data Candidate { cost: Cost, plan: Plan }
 // penalty for width that's within a budget.
 pub type Goal = cheapest | narrowest | within(Amount)
 
-fn Goal.admits(self, cost: Cost) -> Bool {
+pub fn Goal.admits(self, cost: Cost) -> Bool {
   match self {
     :cheapest | :narrowest => true
     :within(budget) => cost.width <= budget
@@ -46,19 +46,31 @@ pub fn Goal.covers(self, a: Cost, b: Cost) -> Bool {
   }
 }
 
+// Whether the frontier has a plan that's as good for the goal as one with this cost, if it needs
+// one. Unlike `covers`, this doesn't say how ties are broken.
+pub spec fn Goal.is_met(self, frontier: [Candidate], cost: Cost) -> Bool {
+  match self {
+    :cheapest => any each in frontier { each.cost.penalty <= cost.penalty }
+    :narrowest => any each in frontier { each.cost.width <= cost.width }
+    :within(budget) => cost.width > budget or any each in frontier {
+      each.cost.width <= cost.width and each.cost.penalty <= cost.penalty
+    }
+  }
+}
+
 // One way to write the start of a text: keep a character of this width, or use a rule.
 pub type Step = keep(Amount) | replace(Replacement)
 
 pub data Replacement { at: Size, rule: Size, penalty: Amount, inner: Candidate }
 
-fn Step.cost(self) -> Cost {
+pub fn Step.cost(self) -> Cost {
   match self {
     :keep(width) => Cost { width, penalty: 0 }
     :replace(how) => how.inner.cost.plus(Cost { width: 0, penalty: how.penalty })
   }
 }
 
-fn Step.followed_by(self, rest: Plan) -> Plan {
+pub fn Step.followed_by(self, rest: Plan) -> Plan {
   :replace(how) = self else return rest
   :changed(Frozen.of(Change {
     at: how.at,
@@ -69,14 +81,46 @@ fn Step.followed_by(self, rest: Plan) -> Plan {
   }))
 }
 
+// Whether the candidate takes this step, and then follows one of `rests`.
+pub spec fn Step.leads_to(self, candidate: Candidate, rests: [Candidate]) -> Bool {
+  any rest in rests {
+    candidate.cost == @cost().plus(rest.cost) and candidate.plan == @followed_by(rest.plan)
+  }
+}
+
 // Merges two frontiers: the known plans, and those that take the step and then follow one of
 // `rests`. A known plan wins a tie.
 pub fn merge(goal: Goal, known: [Candidate], step: Step, rests: [Candidate]) -> List<Candidate> {
+  // Nothing is made up.
+  claim every each in result {
+    goal.admits(each.cost) and (known.has(each) or step.leads_to(each, rests))
+  }
+
+  // A plan is dropped only for one that's as good.
+  claim every each in known { goal.is_met(result, each.cost) }
+  claim every rest in rests { goal.is_met(result, step.cost().plus(rest.cost)) }
+
   step_cost = step.cost()
   var merged = List<Candidate>(), next: Size = 0
-  for rest in rests {
+  for at, rest in rests {
+    invariant next <= known.size
+    invariant every each in merged {
+      goal.admits(each.cost) and (known.has(each) or step.leads_to(each, rests))
+    }
+
+    invariant every i in 0..next { goal.is_met(merged, known[i].cost) }
+    invariant every i in 0..at { goal.is_met(merged, step_cost.plus(rests[i].cost)) }
+
     cost = step_cost.plus(rest.cost)
     while next < known.size and not goal.prefers(cost, known[next].cost) {
+      invariant next <= known.size
+      invariant every each in merged {
+        goal.admits(each.cost) and (known.has(each) or step.leads_to(each, rests))
+      }
+
+      invariant every i in 0..next { goal.is_met(merged, known[i].cost) }
+      invariant every i in 0..at { goal.is_met(merged, step_cost.plus(rests[i].cost)) }
+
       if improves(goal, merged, known[next].cost) { merged.push(known[next]) }
       next += 1
     }
@@ -86,8 +130,15 @@ pub fn merge(goal: Goal, known: [Candidate], step: Step, rests: [Candidate]) -> 
     }
   }
 
-  for candidate in known[next..] {
-    if improves(goal, merged, candidate.cost) { merged.push(candidate) }
+  for at in next..known.size {
+    invariant every each in merged {
+      goal.admits(each.cost) and (known.has(each) or step.leads_to(each, rests))
+    }
+
+    invariant every i in 0..at { goal.is_met(merged, known[i].cost) }
+    invariant every rest in rests { goal.is_met(merged, step_cost.plus(rest.cost)) }
+
+    if improves(goal, merged, known[at].cost) { merged.push(known[at]) }
   }
 
   merged
