@@ -43,6 +43,7 @@ pub spec fn Alphabet.allows(self, text: [Char]) -> Bool {
 // The units that a text takes, if it's allowed.
 pub spec fn Alphabet.width(self, text: [Char]) -> Int {
   claim result >= 0
+  claim if @allows(text) { result >= text.size }
 
   text.sum(char => @width_of(char) else 0)
 }

@@ -1,8 +1,9 @@
 // A frontier is a list of the plans for one text that are worth keeping: those that no other plan
 // beats. It's in the order that its goal prefers, so that two can be merged in one pass.
 
+import ./alphabet { Alphabet }
 import ./plans { Change, Plan }
-import ./rules { Amount }
+import ./rules { Amount, Rule }
 
 // A total of this much stands for any that's at least as large. Chains that branch can reach it
 // with a few dozen rules, and that mustn't stop the search from finding another choice.
@@ -14,6 +15,20 @@ pub fn Cost.plus(self, other: Cost) -> Cost {
   Cost {
     width: @width.saturating_add(other.width),
     penalty: @penalty.saturating_add(other.penalty),
+  }
+}
+
+// What a plan really costs.
+pub spec fn cost_of(
+  alphabet: Alphabet,
+  rules: [Rule],
+  text: [Char],
+  start: Int,
+  plan: Plan,
+) -> Cost {
+  Cost {
+    width: min(alphabet.width(plan.output(rules, text, start)), too_large),
+    penalty: min(plan.penalty(rules), too_large),
   }
 }
 

@@ -1,5 +1,6 @@
 // A plan is one choice of substitutions for a text, from some position to its end.
 
+import ./alphabet { Alphabet }
 import ./rules { Rule, matches }
 
 // The search holds many plans that end alike, so they share their changes.
@@ -51,6 +52,11 @@ pub spec fn Plan.penalty(self, rules: [Rule]) -> Int {
   :changed(change) = self else return 0
   if change.rule >= rules.size { return 0 }
   rules[change.rule].penalty + change.inner.penalty(rules) + change.rest.penalty(rules)
+}
+
+// Whether the plan is valid, and leaves only characters that the device accepts.
+pub spec fn Plan.writes(self, alphabet: Alphabet, rules: [Rule], text: [Char], start: Int) -> Bool {
+  @is_valid(rules, text, start) and alphabet.allows(@output(rules, text, start))
 }
 
 // The end of a text or of a replacement, which has yet to be written.

@@ -4,15 +4,36 @@
 // after it. To use a rule it needs the frontier of that rule's replacement, and so the replacements
 // are scanned first, over and over, until none of their frontiers improves.
 
+part search_proof
+
 import ./alphabet { Alphabet }
-import ./frontiers { Candidate, Cost, Goal, Replacement, merge }
-import ./rules { Rulebook }
+import ./frontiers { Candidate, Cost, Goal, Replacement, Step, cost_of, merge }
+import ./plans { Plan }
+import ./rules { Rule, Rulebook, has_matches, is_closed, matches }
 
 // The frontier of each rule's replacement. A rule is absent until there's a way to write that.
 type Expansions = Map<Size, List<Candidate>>
 
+// Whether each plan in the frontier writes the text, costs what it says, and is within any budget.
+pub spec fn is_sound(
+  alphabet: Alphabet,
+  rules: [Rule],
+  goal: Goal,
+  text: [Char],
+  start: Int,
+  frontier: [Candidate],
+) -> Bool {
+  every each in frontier {
+    each.plan.writes(alphabet, rules, text, start)
+      and each.cost == cost_of(alphabet, rules, text, start, each.plan)
+      and goal.admits(each.cost)
+  }
+}
+
 // Returns the plans that the goal keeps, of all those that write the text in the alphabet.
 pub fn search(alphabet: Alphabet, book: Rulebook, goal: Goal, text: [Char]) -> List<Candidate> {
+  claim is_sound(alphabet, book.rules, goal, text, 0, result)
+
   expansions = expand(alphabet, book, goal, book.reachable_from(text))
   scan(alphabet, book, goal, expansions, text)
 }
@@ -20,12 +41,19 @@ pub fn search(alphabet: Alphabet, book: Rulebook, goal: Goal, text: [Char]) -> L
 // As in Bellman-Ford, each pass follows the chains at least one link further. Going round a cycle
 // never helps, so there's at most one pass for each rule, and one more that finds nothing.
 fn expand(alphabet: Alphabet, book: Rulebook, goal: Goal, reachable: [Size]) -> Expansions {
+  proved require is_closed(reachable, book.rules)
+  claim are_sound(alphabet, book.rules, goal, result)
+
   var expansions = Expansions()
   loop {
+    invariant are_sound(alphabet, book.rules, goal, expansions)
+
     var has_improved = false
 
     // The ends of the chains come first, so that two passes are usually enough.
     for index in reverse reachable {
+      invariant are_sound(alphabet, book.rules, goal, expansions)
+
       found = scan(alphabet, book, goal, expansions, book.rules[index].to)
       if not found.all(candidate => is_known(goal, expansions, index, candidate.cost)) {
         expansions[index] = found
@@ -49,9 +77,17 @@ fn scan(
   expansions: Expansions,
   text: [Char],
 ) -> List<Candidate> {
+  proved require are_sound(alphabet, book.rules, goal, expansions)
+  claim is_sound(alphabet, book.rules, goal, text, 0, result)
+
   var suffixes = List.filled(text.size + 1, List<Candidate>())
   suffixes[text.size] = [Candidate { cost: Cost { width: 0, penalty: 0 }, plan: :unchanged }]
   for at in reverse 0..text.size {
+    invariant suffixes.size == text.size + 1
+    invariant every start in 0..=text.size {
+      is_sound(alphabet, book.rules, goal, text, start, suffixes[start])
+    }
+
     suffixes[at] = frontier_at(alphabet, book, goal, expansions, text, at, suffixes)
 
     // No earlier step reaches this far. Keeping it would take memory for the text's size squared.
@@ -71,16 +107,44 @@ fn frontier_at(
   at: Size,
   suffixes: [List<Candidate>],
 ) -> List<Candidate> {
+  proved require at < text.size and suffixes.size == text.size + 1
+  proved require are_sound(alphabet, book.rules, goal, expansions)
+  proved require every start in 0..=text.size {
+    is_sound(alphabet, book.rules, goal, text, start, suffixes[start])
+  }
+
+  claim is_sound(alphabet, book.rules, goal, text, at, result)
+
   var frontier = List<Candidate>()
   if alphabet.width_of(text[at]) is some(width) {
+    prove every rest in suffixes[at + 1] {
+      rest.plan.writes(alphabet, book.rules, text, at)
+        and cost_of(alphabet, book.rules, text, at, rest.plan)
+          == Cost { width, penalty: 0 }.plus(rest.cost)
+    } by {
+      keeping(alphabet, book.rules, text, at, rest.plan)
+    }
+
     frontier = merge(goal, frontier, :keep(width), suffixes[at + 1])
   }
 
   for index in book.matches_at(text, at) {
+    invariant is_sound(alphabet, book.rules, goal, text, at, frontier)
+
     rule = book.rules[index]
     inners = expansions.get(index) else continue
     for inner in inners {
+      invariant is_sound(alphabet, book.rules, goal, text, at, frontier)
+
       how = Replacement { at, rule: index, penalty: rule.penalty, inner }
+      prove every rest in suffixes[at + rule.from.size] {
+        Step.replace(how).followed_by(rest.plan).writes(alphabet, book.rules, text, at)
+          and cost_of(alphabet, book.rules, text, at, Step.replace(how).followed_by(rest.plan))
+            == Step.replace(how).cost().plus(rest.cost)
+      } by {
+        replacing(alphabet, book.rules, text, at, Step.replace(how).followed_by(rest.plan))
+      }
+
       frontier = merge(goal, frontier, :replace(how), suffixes[at + rule.from.size])
     }
   }
