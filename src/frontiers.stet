@@ -73,6 +73,12 @@ pub spec fn Goal.is_met(self, frontier: [Candidate], cost: Cost) -> Bool {
   }
 }
 
+pub spec fn is_as_good(goal: Goal, frontier: [Candidate], other: [Candidate]) -> Bool {
+  every cost: Cost {
+    if goal.is_met(other, cost) { goal.is_met(frontier, cost) }
+  }
+}
+
 // One way to write the start of a text: keep a character of this width, or use a rule.
 pub type Step = keep(Amount) | replace(Replacement)
 
@@ -112,7 +118,7 @@ pub fn merge(goal: Goal, known: [Candidate], step: Step, rests: [Candidate]) -> 
   }
 
   // A plan is dropped only for one that's as good.
-  claim every each in known { goal.is_met(result, each.cost) }
+  claim is_as_good(goal, result, known)
   claim every rest in rests { goal.is_met(result, step.cost().plus(rest.cost)) }
 
   step_cost = step.cost()

@@ -7,7 +7,7 @@
 part search_proof
 
 import ./alphabet { Alphabet }
-import ./frontiers { Candidate, Cost, Goal, Replacement, Step, cost_of, merge }
+import ./frontiers { Candidate, Cost, Goal, Replacement, Step, cost_of, is_as_good, merge }
 import ./plans { Plan }
 import ./rules { Rule, Rulebook, has_matches, is_closed, matches }
 
@@ -33,8 +33,22 @@ pub spec fn is_sound(
 // Returns the plans that the goal keeps, of all those that write the text in the alphabet.
 pub fn search(alphabet: Alphabet, book: Rulebook, goal: Goal, text: [Char]) -> List<Candidate> {
   claim is_sound(alphabet, book.rules, goal, text, 0, result)
+  claim every plan: Plan {
+    if plan.writes(alphabet, book.rules, text, 0) {
+      goal.is_met(result, cost_of(alphabet, book.rules, text, 0, plan))
+    }
+  }
 
-  expansions = expand(alphabet, book, goal, book.reachable_from(text))
+  reachable = book.reachable_from(text)
+  expansions = expand(alphabet, book, goal, reachable)
+  prove every plan: Plan {
+    if plan.writes(alphabet, book.rules, text, 0) {
+      needs_only(alphabet, book.rules, goal, expansions, plan)
+    }
+  } by {
+    settled_is_enough(alphabet, book.rules, goal, expansions, reachable, text, 0, plan)
+  }
+
   scan(alphabet, book, goal, expansions, text)
 }
 
@@ -43,6 +57,7 @@ pub fn search(alphabet: Alphabet, book: Rulebook, goal: Goal, text: [Char]) -> L
 fn expand(alphabet: Alphabet, book: Rulebook, goal: Goal, reachable: [Size]) -> Expansions {
   proved require is_closed(reachable, book.rules)
   claim are_sound(alphabet, book.rules, goal, result)
+  claim every index in reachable { is_settled(alphabet, book.rules, goal, result, index) }
 
   var expansions = Expansions()
   loop {
@@ -51,13 +66,20 @@ fn expand(alphabet: Alphabet, book: Rulebook, goal: Goal, reachable: [Size]) -> 
     var has_improved = false
 
     // The ends of the chains come first, so that two passes are usually enough.
-    for index in reverse reachable {
+    for at, index in reverse reachable {
       invariant are_sound(alphabet, book.rules, goal, expansions)
+      invariant has_improved or every i in at..reachable.size {
+        is_settled(alphabet, book.rules, goal, expansions, reachable[i])
+      }
 
       found = scan(alphabet, book, goal, expansions, book.rules[index].to)
       if not found.all(candidate => is_known(goal, expansions, index, candidate.cost)) {
         expansions[index] = found
         has_improved = true
+      } else {
+        prove every each in found { goal.is_met(known_for(expansions, index), each.cost) }
+        proof meeting_passes_on(goal, found, known_for(expansions, index))
+        prove is_settled(alphabet, book.rules, goal, expansions, index)
       }
     }
 
@@ -79,6 +101,7 @@ fn scan(
 ) -> List<Candidate> {
   proved require are_sound(alphabet, book.rules, goal, expansions)
   claim is_sound(alphabet, book.rules, goal, text, 0, result)
+  claim is_complete(alphabet, book.rules, goal, expansions, text, 0, result)
 
   var suffixes = List.filled(text.size + 1, List<Candidate>())
   suffixes[text.size] = [Candidate { cost: Cost { width: 0, penalty: 0 }, plan: :unchanged }]
@@ -86,6 +109,10 @@ fn scan(
     invariant suffixes.size == text.size + 1
     invariant every start in 0..=text.size {
       is_sound(alphabet, book.rules, goal, text, start, suffixes[start])
+    }
+
+    invariant every start in at..min(at + book.longest_step, text.size + 1) {
+      is_complete(alphabet, book.rules, goal, expansions, text, start, suffixes[start])
     }
 
     suffixes[at] = frontier_at(alphabet, book, goal, expansions, text, at, suffixes)
@@ -113,7 +140,12 @@ fn frontier_at(
     is_sound(alphabet, book.rules, goal, text, start, suffixes[start])
   }
 
+  proved require every start in at + 1..min(at + 1 + book.longest_step, text.size + 1) {
+    is_complete(alphabet, book.rules, goal, expansions, text, start, suffixes[start])
+  }
+
   claim is_sound(alphabet, book.rules, goal, text, at, result)
+  claim is_complete(alphabet, book.rules, goal, expansions, text, at, result)
 
   var frontier = List<Candidate>()
   if alphabet.width_of(text[at]) is some(width) {
@@ -128,13 +160,28 @@ fn frontier_at(
     frontier = merge(goal, frontier, :keep(width), suffixes[at + 1])
   }
 
-  for index in book.matches_at(text, at) {
+  found = book.matches_at(text, at)
+  for done, index in found {
     invariant is_sound(alphabet, book.rules, goal, text, at, frontier)
+    invariant has_tried_keeping(alphabet, goal, text[at], suffixes[at + 1], frontier)
+    invariant every i in 0..done {
+      has_tried_rule(book.rules, goal, expansions, at, suffixes, found[i], frontier)
+    }
 
     rule = book.rules[index]
     inners = expansions.get(index) else continue
-    for inner in inners {
+    spec earlier = frontier
+    for tried, inner in inners {
       invariant is_sound(alphabet, book.rules, goal, text, at, frontier)
+      invariant is_as_good(goal, frontier, earlier)
+      invariant every i in 0..tried {
+        has_tried(
+          goal,
+          inners[i].cost.plus(Cost { width: 0, penalty: rule.penalty }),
+          suffixes[at + rule.from.size],
+          frontier,
+        )
+      }
 
       how = Replacement { at, rule: index, penalty: rule.penalty, inner }
       prove every rest in suffixes[at + rule.from.size] {
@@ -147,6 +194,15 @@ fn frontier_at(
 
       frontier = merge(goal, frontier, :replace(how), suffixes[at + rule.from.size])
     }
+  }
+
+  prove every plan: Plan {
+    if plan.writes(alphabet, book.rules, text, at)
+        and needs_only(alphabet, book.rules, goal, expansions, plan) {
+      goal.is_met(frontier, cost_of(alphabet, book.rules, text, at, plan))
+    }
+  } by {
+    some_step_begins(alphabet, book, goal, expansions, text, at, suffixes, frontier, plan)
   }
 
   frontier

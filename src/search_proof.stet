@@ -8,6 +8,101 @@ spec fn are_sound(alphabet: Alphabet, rules: [Rule], goal: Goal, expansions: Exp
   }
 }
 
+spec fn known_for(expansions: Expansions, index: Size) -> [Candidate] {
+  if expansions.get(index) is some(frontier) { frontier } else { [] }
+}
+
+// Whether, for each rule that the plan uses on the text itself, the expansions have as good a way
+// to write its replacement as the plan has.
+spec fn needs_only(
+  alphabet: Alphabet,
+  rules: [Rule],
+  goal: Goal,
+  expansions: Expansions,
+  plan: Plan,
+) -> Bool {
+  :changed(change) = plan else return true
+  if change.rule >= rules.size { return false }
+  inner = cost_of(alphabet, rules, rules[change.rule].to, 0, change.inner)
+  goal.is_met(known_for(expansions, change.rule), inner)
+    and needs_only(alphabet, rules, goal, expansions, change.rest)
+}
+
+// Whether the frontier is as good as every plan that needs only these expansions.
+spec fn is_complete(
+  alphabet: Alphabet,
+  rules: [Rule],
+  goal: Goal,
+  expansions: Expansions,
+  text: [Char],
+  start: Int,
+  frontier: [Candidate],
+) -> Bool {
+  every plan: Plan {
+    if plan.writes(alphabet, rules, text, start)
+        and needs_only(alphabet, rules, goal, expansions, plan) {
+      goal.is_met(frontier, cost_of(alphabet, rules, text, start, plan))
+    }
+  }
+}
+
+// Whether another scan of this rule's replacement would find nothing better.
+spec fn is_settled(
+  alphabet: Alphabet,
+  rules: [Rule],
+  goal: Goal,
+  expansions: Expansions,
+  index: Size,
+) -> Bool {
+  index < rules.size
+    and is_complete(
+      alphabet,
+      rules,
+      goal,
+      expansions,
+      rules[index].to,
+      0,
+      known_for(expansions, index),
+    )
+}
+
+// Whether the frontier is as good as a step with this cost, followed by any of `rests`.
+spec fn has_tried(goal: Goal, step: Cost, rests: [Candidate], frontier: [Candidate]) -> Bool {
+  every rest in rests { goal.is_met(frontier, step.plus(rest.cost)) }
+}
+
+spec fn has_tried_keeping(
+  alphabet: Alphabet,
+  goal: Goal,
+  char: Char,
+  rests: [Candidate],
+  frontier: [Candidate],
+) -> Bool {
+  width = alphabet.width_of(char) else return true
+  has_tried(goal, Cost { width, penalty: 0 }, rests, frontier)
+}
+
+spec fn has_tried_rule(
+  rules: [Rule],
+  goal: Goal,
+  expansions: Expansions,
+  at: Size,
+  suffixes: [List<Candidate>],
+  index: Size,
+  frontier: [Candidate],
+) -> Bool {
+  index < rules.size
+    and at + rules[index].from.size < suffixes.size
+    and every inner in known_for(expansions, index) {
+      has_tried(
+        goal,
+        inner.cost.plus(Cost { width: 0, penalty: rules[index].penalty }),
+        suffixes[at + rules[index].from.size],
+        frontier,
+      )
+    }
+}
+
 spec fn changes_at(plan: Plan, at: Int) -> Bool { plan is :changed(change) and change.at == at }
 
 // Joining two texts joins what's true of them.
@@ -57,5 +152,123 @@ proof fn replacing(alphabet: Alphabet, rules: [Rule], text: [Char], at: Int, pla
     tail = change.rest.output(rules, text, at + rule.from.size)
     prove plan.output(rules, text, at) == head + tail
     joining(alphabet, head, tail)
+  }
+}
+
+proof fn meeting_passes_on(goal: Goal, found: [Candidate], known: [Candidate]) {
+  require every each in found { goal.is_met(known, each.cost) }
+  claim is_as_good(goal, known, found)
+}
+
+// Swapping the end of a plan for one that's as good leaves the whole as good.
+proof fn better_rest(
+  goal: Goal,
+  step: Cost,
+  rests: [Candidate],
+  rest: Cost,
+  frontier: [Candidate],
+) {
+  require has_tried(goal, step, rests, frontier), goal.is_met(rests, rest)
+  claim goal.is_met(frontier, step.plus(rest))
+}
+
+// The same is true of the plan for a replacement.
+proof fn better_inner(
+  goal: Goal,
+  inners: [Candidate],
+  inner: Cost,
+  penalty: Cost,
+  rest: Cost,
+  frontier: [Candidate],
+) {
+  require every each in inners { goal.is_met(frontier, each.cost.plus(penalty).plus(rest)) }
+  require goal.is_met(inners, inner)
+  claim goal.is_met(frontier, inner.plus(penalty).plus(rest))
+}
+
+// Every plan begins with one of the steps that `frontier_at` tries.
+proof fn some_step_begins(
+  alphabet: Alphabet,
+  book: Rulebook,
+  goal: Goal,
+  expansions: Expansions,
+  text: [Char],
+  at: Size,
+  suffixes: [List<Candidate>],
+  frontier: [Candidate],
+  plan: Plan,
+) {
+  require at < text.size, suffixes.size == text.size + 1
+  require every start in at + 1..min(at + 1 + book.longest_step, text.size + 1) {
+    is_complete(alphabet, book.rules, goal, expansions, text, start, suffixes[start])
+  }
+
+  require has_tried_keeping(alphabet, goal, text[at], suffixes[at + 1], frontier)
+  require every index in 0..book.rules.size {
+    if matches(book.rules, index, text, at) {
+      has_tried_rule(book.rules, goal, expansions, at, suffixes, index, frontier)
+    }
+  }
+
+  require plan.writes(alphabet, book.rules, text, at),
+    needs_only(alphabet, book.rules, goal, expansions, plan)
+  claim goal.is_met(frontier, cost_of(alphabet, book.rules, text, at, plan))
+
+  rules = book.rules
+  if plan is :changed(change) and change.at == at {
+    replacing(alphabet, rules, text, at, plan)
+    rule = rules[change.rule]
+    end = at + rule.from.size
+    penalty = Cost { width: 0, penalty: rule.penalty }
+    inners = known_for(expansions, change.rule)
+    rest = cost_of(alphabet, rules, text, end, change.rest)
+    prove goal.is_met(suffixes[end], rest)
+    prove every each in inners { goal.is_met(frontier, each.cost.plus(penalty).plus(rest)) } by {
+      better_rest(goal, each.cost.plus(penalty), suffixes[end], rest, frontier)
+    }
+
+    better_inner(
+      goal,
+      inners,
+      cost_of(alphabet, rules, rule.to, 0, change.inner),
+      penalty,
+      rest,
+      frontier,
+    )
+  } else {
+    keeping(alphabet, rules, text, at, plan)
+    if alphabet.width_of(text[at]) is some(width) {
+      rest = cost_of(alphabet, rules, text, at + 1, plan)
+      better_rest(goal, Cost { width, penalty: 0 }, suffixes[at + 1], rest, frontier)
+    }
+  }
+}
+
+// Once no expansion improves, they're as good as any chain, however long. This is by induction on
+// the plan.
+proof fn settled_is_enough(
+  alphabet: Alphabet,
+  rules: [Rule],
+  goal: Goal,
+  expansions: Expansions,
+  reachable: [Size],
+  text: [Char],
+  start: Int,
+  plan: Plan,
+) {
+  require is_closed(reachable, rules), has_matches(reachable, rules, text)
+  require every index in reachable { is_settled(alphabet, rules, goal, expansions, index) }
+  require plan.writes(alphabet, rules, text, start)
+  claim needs_only(alphabet, rules, goal, expansions, plan)
+
+  if plan is :changed(change) {
+    rule = rules[change.rule]
+    end = change.at + rule.from.size
+    head = change.inner.output(rules, rule.to, 0)
+    joining(alphabet, text[start..change.at], head)
+    joining(alphabet, text[start..change.at] + head, change.rest.output(rules, text, end))
+    prove reachable.has(change.rule)
+    settled_is_enough(alphabet, rules, goal, expansions, reachable, rule.to, 0, change.inner)
+    settled_is_enough(alphabet, rules, goal, expansions, reachable, text, end, change.rest)
   }
 }
