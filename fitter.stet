@@ -5,7 +5,7 @@ pub module
 
 import ./src/alphabet as alphabets
 import ./src/frontiers { Candidate, too_large }
-import ./src/plans
+import ./src/plans { Plan }
 import ./src/rules { Rulebook }
 import ./src/search { obstacle, search }
 
@@ -45,14 +45,57 @@ FitError is Shown {
 
 pub fn Fitter.new(take alphabet: Alphabet, substitutions: [Substitution]) -> Fitter
     fails InvalidSubstitution {
+  claim fails == substitutions.any(each => each.from.is_empty() or each.penalty < 0)
+  claim if succeeds { identical(result.alphabet, old alphabet) }
+  claim if succeeds {
+    result.book.rules.size == substitutions.size
+      and every index, rule in result.book.rules { rule.is_for(substitutions[index]) }
+  }
+
   Fitter { alphabet, book: Rulebook.new(substitutions) }
 }
 
 // Returns the version of the text with the least total penalty, of those that use only the alphabet
 // and take at most `budget` units. Text that already does comes back unchanged.
 pub fn Fitter.fit(self, text: Str, budget: Int) -> Fitted fails FitError {
+  spec original = text.char_list()
+
+  // The output uses only allowed characters, and never exceeds the budget.
+  claim if succeeds {
+    @alphabet.measure(result.text) == result.width and result.width <= budget
+  }
+
+  // It comes from the text by listed substitutions, and its penalty is the sum of theirs.
+  claim if succeeds {
+    any plan: Plan {
+      @can_write(original, plan)
+        and result.text.char_list() == plan.output(@book.rules, original, 0)
+        and result.penalty == plan.penalty(@book.rules)
+    }
+  }
+
+  // No other choice fits with a lower total penalty.
+  claim if succeeds { @costs_at_least(original, budget, result.penalty) }
+
+  // Text that's already allowed and within the budget comes back unchanged.
+  claim if @alphabet.measure(text) is some(width) and width <= budget {
+    succeeds and result.text == text and result.penalty == 0
+  }
+
+  // Each failure tells the truth.
+  claim if fails :too_long(smallest) { smallest > budget and @needs_exactly(original, smallest) }
+  claim if fails :unwritable(_) { @is_unwritable(original) }
+  claim if fails :overflow {
+    not @is_unwritable(original)
+      and (@needs_at_least(original, too_large)
+        or (not @needs_at_least(original, budget + 1)
+          and @costs_at_least(original, budget, too_large)))
+  }
+
   // The search might trade this for a narrower version, if a substitution has no penalty.
   if @alphabet.measure(text) is some(width) and width <= budget {
+    prove @can_write(original, :unchanged)
+      and Plan.unchanged.output(@book.rules, original, 0) == original
     return Fitted { text, width, penalty: 0 }
   }
 
@@ -60,26 +103,84 @@ pub fn Fitter.fit(self, text: Str, budget: Int) -> Fitted fails FitError {
   best = @choose(chars, min(budget, too_large - 1))
   if best.cost.penalty == too_large { fail :overflow }
 
-  Fitted {
-    text: Text.from_chars(plans.apply(@book.rules, chars, best.plan)),
-    width: best.cost.width,
-    penalty: best.cost.penalty,
-  }
+  written = plans.apply(@book.rules, chars, best.plan)
+  output = Text.from_chars(written)
+  proof same_code_points(output.char_list(), written)
+  Fitted { text: output, width: best.cost.width, penalty: best.cost.penalty }
 }
 
 // The first two searches take linear time, and settle the matter unless the budget forces a trade.
 fn Fitter.choose(self, text: [Char], budget: Int) -> Candidate fails FitError {
-  [cheapest] = search(@alphabet, @book, :cheapest, text) else {
+  proved require budget < too_large
+  claim if succeeds {
+    @can_write(text, result.plan)
+      and result.cost.width == @width(text, result.plan)
+      and result.cost.width <= budget
+      and result.cost.penalty == min(result.plan.penalty(@book.rules), too_large)
+      and @costs_at_least(text, budget, result.cost.penalty)
+  }
+
+  claim if fails :too_long(smallest) {
+    budget < smallest < too_large and @needs_exactly(text, smallest)
+  }
+
+  claim if fails :unwritable(_) { @is_unwritable(text) }
+  claim if fails :overflow {
+    not @is_unwritable(text) and @needs_at_least(text, too_large)
+  }
+
+  cheapest = search(@alphabet, @book, :cheapest, text).min_by(each => each.cost.penalty) else {
     position = obstacle(@alphabet, @book, text)
     fail :unwritable(Obstacle { char: text[position], position })
   }
 
   if cheapest.cost.width <= budget { return cheapest }
 
-  [narrowest] = search(@alphabet, @book, :narrowest, text) else panic("the text can be written")
+  narrowest = search(@alphabet, @book, :narrowest, text).min_by(each => each.cost.width)
+    else panic("the text can be written")
   if narrowest.cost.width == too_large { fail :overflow }
   if narrowest.cost.width > budget { fail :too_long(narrowest.cost.width) }
 
   trades = search(@alphabet, @book, :within(budget), text)
-  trades.min_by(trade => trade.cost.penalty) else panic("the narrowest version fits")
+  trades.min_by(each => each.cost.penalty) else panic("the narrowest version fits")
+}
+
+// The claims above are written in these terms. A Plan is any choice of substitutions.
+
+spec fn Fitter.can_write(self, text: [Char], plan: Plan) -> Bool {
+  plan.writes(@alphabet, @book.rules, text, 0)
+}
+
+spec fn Fitter.width(self, text: [Char], plan: Plan) -> Int {
+  @alphabet.width(plan.output(@book.rules, text, 0))
+}
+
+spec fn Fitter.is_unwritable(self, text: [Char]) -> Bool {
+  every plan: Plan { not @can_write(text, plan) }
+}
+
+spec fn Fitter.needs_at_least(self, text: [Char], units: Int) -> Bool {
+  every plan: Plan {
+    if @can_write(text, plan) { @width(text, plan) >= units }
+  }
+}
+
+spec fn Fitter.needs_exactly(self, text: [Char], units: Int) -> Bool {
+  @needs_at_least(text, units)
+    and any plan: Plan { @can_write(text, plan) and @width(text, plan) == units }
+}
+
+// Whether every version that fits has at least this penalty. One that's 2^63 - 1 units wide doesn't
+// count as fitting.
+spec fn Fitter.costs_at_least(self, text: [Char], budget: Int, penalty: Int) -> Bool {
+  every plan: Plan {
+    if @can_write(text, plan) and @width(text, plan) <= min(budget, too_large - 1) {
+      plan.penalty(@book.rules) >= penalty
+    }
+  }
+}
+
+proof fn same_code_points(a: [Char], b: [Char]) {
+  require a.map(c => Int(u32(c))) == b.map(c => Int(u32(c)))
+  claim a == b
 }
