@@ -82,6 +82,8 @@ pub fn Fitter.fit(self, text: Str, budget: Int) -> Fitted fails FitError {
     succeeds and result.text == text and result.penalty == 0
   }
 
+  claim never panics
+
   // Each failure tells the truth.
   claim if fails :too_long(smallest) { smallest > budget and @needs_exactly(original, smallest) }
   claim if fails :unwritable(_) { @is_unwritable(original) }
