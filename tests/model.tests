@@ -1,6 +1,6 @@
 // Compares the package with a model that lists every version of a text.
 
-import fitter { Alphabet, Fitted, Fitter, Substitution }
+import fitter { Alphabet, Fitted, Fitter, Obstacle, Substitution }
 import random
 
 // The device takes "a" and "é" in one unit, and "€" in two. It doesn't take the others.
@@ -36,13 +36,22 @@ fn offer(edit found: Map<Text, Int>, version: Str, penalty: Int) {
   found[version] = min(penalty, found.get(version) else penalty)
 }
 
+// The character after the longest start of the text that can be written.
+fn obstacle(substitutions: [Substitution], text: Str) -> Obstacle {
+  chars = text.char_list()
+  var position = chars.size - 1
+  while versions(substitutions, Text.from_chars(chars[..position])).is_empty() { position -= 1 }
+  Obstacle { char: chars[position], position }
+}
+
 // Tries every budget that could matter, and returns the number of different answers that fitted.
 fn compare(substitutions: [Substitution], text: Str) -> Int {
   device = Fitter.new(Alphabet.new("aé", wide: "€"), substitutions)
   all = versions(substitutions, text)
   costs = all.map((version, penalty) => (penalty, units(version)))
   (_, widest_needed) = costs.min() else {
-    expect device.fit(text, 1000) fails :unwritable(_)
+    expect device.fit(text, 1000) fails :unwritable(found)
+      and found == obstacle(substitutions, text)
     return 0
   }
 
