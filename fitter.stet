@@ -82,8 +82,6 @@ pub fn Fitter.fit(self, text: Str, budget: Int) -> Fitted fails FitError {
     succeeds and result.text == text and result.penalty == 0
   }
 
-  claim never panics
-
   // Each failure tells the truth.
   claim if fails :too_long(smallest) { smallest > budget and @needs_exactly(original, smallest) }
   claim if fails :unwritable(_) { @is_unwritable(original) }
@@ -93,6 +91,8 @@ pub fn Fitter.fit(self, text: Str, budget: Int) -> Fitted fails FitError {
         or (not @needs_at_least(original, budget + 1)
           and @costs_at_least(original, budget, too_large)))
   }
+
+  claim never panics
 
   // The search might trade this for a narrower version, if a substitution has no penalty.
   if @alphabet.measure(text) is some(width) and width <= budget {
@@ -105,9 +105,7 @@ pub fn Fitter.fit(self, text: Str, budget: Int) -> Fitted fails FitError {
   best = @choose(chars, min(budget, too_large - 1))
   if best.cost.penalty == too_large { fail :overflow }
 
-  written = plans.apply(@book.rules, chars, best.plan)
-  output = Text.from_chars(written)
-  proof same_code_points(output.char_list(), written)
+  output = Text.from_chars(plans.apply(@book.rules, chars, best.plan))
   Fitted { text: output, width: best.cost.width, penalty: best.cost.penalty }
 }
 
@@ -180,9 +178,4 @@ spec fn Fitter.costs_at_least(self, text: [Char], budget: Int, penalty: Int) -> 
       plan.penalty(@book.rules) >= penalty
     }
   }
-}
-
-proof fn same_code_points(a: [Char], b: [Char]) {
-  require a.map(c => Int(u32(c))) == b.map(c => Int(u32(c)))
-  claim a == b
 }

@@ -124,22 +124,10 @@ pub fn merge(goal: Goal, known: [Candidate], step: Step, rests: [Candidate]) -> 
   step_cost = step.cost()
   var merged = List<Candidate>(), next: Size = 0
   for at, rest in rests {
-    invariant next <= known.size
-    invariant every each in merged {
-      goal.admits(each.cost) and (known.has(each) or step.leads_to(each, rests))
-    }
-
     invariant every i in 0..next { goal.is_met(merged, known[i].cost) }
-    invariant every i in 0..at { goal.is_met(merged, step_cost.plus(rests[i].cost)) }
 
     cost = step_cost.plus(rest.cost)
     while next < known.size and not goal.prefers(cost, known[next].cost) {
-      invariant next <= known.size
-      invariant every each in merged {
-        goal.admits(each.cost) and (known.has(each) or step.leads_to(each, rests))
-      }
-
-      invariant every i in 0..next { goal.is_met(merged, known[i].cost) }
       invariant every i in 0..at { goal.is_met(merged, step_cost.plus(rests[i].cost)) }
 
       if improves(goal, merged, known[next].cost) { merged.push(known[next]) }
@@ -157,7 +145,6 @@ pub fn merge(goal: Goal, known: [Candidate], step: Step, rests: [Candidate]) -> 
     }
 
     invariant every i in 0..at { goal.is_met(merged, known[i].cost) }
-    invariant every rest in rests { goal.is_met(merged, step_cost.plus(rest.cost)) }
 
     if improves(goal, merged, known[at].cost) { merged.push(known[at]) }
   }

@@ -79,7 +79,6 @@ pub fn Rulebook.new(substitutions: [Substitution]) -> Rulebook fails InvalidSubs
   var rules = List<Rule>(), by_first_char = Map<Char, List<Size>>(), longest_step: Size = 1
   for index, substitution in substitutions {
     invariant rules.size == index and every i, rule in rules { rule.is_for(substitutions[i]) }
-    invariant is_indexed(rules, by_first_char)
 
     from = substitution.from.char_list()
 
@@ -118,8 +117,6 @@ pub fn Rulebook.reachable_from(self, text: [Char]) -> List<Size> {
   @add_matches(text, edit found)
   while done < found.size {
     invariant every index in found.keys() { index < @rules.size }
-    invariant has_matches(found.keys(), @rules, text)
-    invariant done <= found.size
     invariant every i in 0..done {
       has_matches(found.keys(), @rules, @rules[found.keys()[i]].to)
     }

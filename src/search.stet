@@ -67,7 +67,6 @@ fn expand(alphabet: Alphabet, book: Rulebook, goal: Goal, reachable: [Size]) -> 
 
     // The ends of the chains come first, so that two passes are usually enough.
     for at, index in reverse reachable {
-      invariant are_sound(alphabet, book.rules, goal, expansions)
       invariant has_improved or every i in at..reachable.size {
         is_settled(alphabet, book.rules, goal, expansions, reachable[i])
       }
@@ -78,8 +77,6 @@ fn expand(alphabet: Alphabet, book: Rulebook, goal: Goal, reachable: [Size]) -> 
         has_improved = true
       } else {
         prove every each in found { goal.is_met(known_for(expansions, index), each.cost) }
-        proof meeting_passes_on(goal, found, known_for(expansions, index))
-        prove is_settled(alphabet, book.rules, goal, expansions, index)
       }
     }
 
@@ -106,11 +103,7 @@ fn scan(
   var suffixes = List.filled(text.size + 1, List<Candidate>())
   suffixes[text.size] = [Candidate { cost: Cost { width: 0, penalty: 0 }, plan: :unchanged }]
   for at in reverse 0..text.size {
-    invariant suffixes.size == text.size + 1
-    invariant every start in 0..=text.size {
-      is_sound(alphabet, book.rules, goal, text, start, suffixes[start])
-    }
-
+    // The frontiers that one step can reach miss nothing. Those after them have been dropped.
     invariant every start in at..min(at + book.longest_step, text.size + 1) {
       is_complete(alphabet, book.rules, goal, expansions, text, start, suffixes[start])
     }
@@ -163,7 +156,6 @@ fn frontier_at(
   found = book.matches_at(text, at)
   for done, index in found {
     invariant is_sound(alphabet, book.rules, goal, text, at, frontier)
-    invariant has_tried_keeping(alphabet, goal, text[at], suffixes[at + 1], frontier)
     invariant every i in 0..done {
       has_tried_rule(book.rules, goal, expansions, at, suffixes, found[i], frontier)
     }
@@ -172,7 +164,6 @@ fn frontier_at(
     inners = expansions.get(index) else continue
     spec earlier = frontier
     for tried, inner in inners {
-      invariant is_sound(alphabet, book.rules, goal, text, at, frontier)
       invariant is_as_good(goal, frontier, earlier)
       invariant every i in 0..tried {
         has_tried(

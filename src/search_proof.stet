@@ -105,12 +105,6 @@ spec fn has_tried_rule(
 
 spec fn changes_at(plan: Plan, at: Int) -> Bool { plan is :changed(change) and change.at == at }
 
-// Joining two texts joins what's true of them.
-proof fn joining(alphabet: Alphabet, a: [Char], b: [Char]) {
-  claim alphabet.allows(a + b) == (alphabet.allows(a) and alphabet.allows(b))
-  claim alphabet.width(a + b) == alphabet.width(a) + alphabet.width(b)
-}
-
 // A plan that keeps the character at `at` is a plan for the text after it.
 proof fn keeping(alphabet: Alphabet, rules: [Rule], text: [Char], at: Int, plan: Plan) {
   require 0 <= at < text.size
@@ -119,14 +113,6 @@ proof fn keeping(alphabet: Alphabet, rules: [Rule], text: [Char], at: Int, plan:
   claim if plan.is_valid(rules, text, at + 1) and alphabet.width_of(text[at]) is some(width) {
     cost_of(alphabet, rules, text, at, plan)
       == Cost { width, penalty: 0 }.plus(cost_of(alphabet, rules, text, at + 1, plan))
-  }
-
-  prove plan.is_valid(rules, text, at + 1)
-    == (plan.is_valid(rules, text, at) and not changes_at(plan, at))
-
-  if plan.is_valid(rules, text, at + 1) {
-    prove plan.output(rules, text, at) == [text[at]] + plan.output(rules, text, at + 1)
-    joining(alphabet, [text[at]], plan.output(rules, text, at + 1))
   }
 }
 
@@ -145,19 +131,6 @@ proof fn replacing(alphabet: Alphabet, rules: [Rule], text: [Char], at: Int, pla
           .plus(Cost { width: 0, penalty: rule.penalty })
           .plus(cost_of(alphabet, rules, text, end, change.rest))
   }
-
-  if plan is :changed(change) and change.at == at and matches(rules, change.rule, text, at) {
-    rule = rules[change.rule]
-    head = change.inner.output(rules, rule.to, 0)
-    tail = change.rest.output(rules, text, at + rule.from.size)
-    prove plan.output(rules, text, at) == head + tail
-    joining(alphabet, head, tail)
-  }
-}
-
-proof fn meeting_passes_on(goal: Goal, found: [Candidate], known: [Candidate]) {
-  require every each in found { goal.is_met(known, each.cost) }
-  claim is_as_good(goal, known, found)
 }
 
 // Swapping the end of a plan for one that's as good leaves the whole as good.
@@ -170,20 +143,6 @@ proof fn better_rest(
 ) {
   require has_tried(goal, step, rests, frontier), goal.is_met(rests, rest)
   claim goal.is_met(frontier, step.plus(rest))
-}
-
-// The same is true of the plan for a replacement.
-proof fn better_inner(
-  goal: Goal,
-  inners: [Candidate],
-  inner: Cost,
-  penalty: Cost,
-  rest: Cost,
-  frontier: [Candidate],
-) {
-  require every each in inners { goal.is_met(frontier, each.cost.plus(penalty).plus(rest)) }
-  require goal.is_met(inners, inner)
-  claim goal.is_met(frontier, inner.plus(penalty).plus(rest))
 }
 
 // Every plan begins with one of the steps that `frontier_at` tries.
@@ -216,7 +175,6 @@ proof fn some_step_begins(
 
   rules = book.rules
   if plan is :changed(change) and change.at == at {
-    replacing(alphabet, rules, text, at, plan)
     rule = rules[change.rule]
     end = at + rule.from.size
     penalty = Cost { width: 0, penalty: rule.penalty }
@@ -226,21 +184,9 @@ proof fn some_step_begins(
     prove every each in inners { goal.is_met(frontier, each.cost.plus(penalty).plus(rest)) } by {
       better_rest(goal, each.cost.plus(penalty), suffixes[end], rest, frontier)
     }
-
-    better_inner(
-      goal,
-      inners,
-      cost_of(alphabet, rules, rule.to, 0, change.inner),
-      penalty,
-      rest,
-      frontier,
-    )
   } else {
+    // Otherwise it keeps this character.
     keeping(alphabet, rules, text, at, plan)
-    if alphabet.width_of(text[at]) is some(width) {
-      rest = cost_of(alphabet, rules, text, at + 1, plan)
-      better_rest(goal, Cost { width, penalty: 0 }, suffixes[at + 1], rest, frontier)
-    }
   }
 }
 
@@ -264,9 +210,6 @@ proof fn settled_is_enough(
   if plan is :changed(change) {
     rule = rules[change.rule]
     end = change.at + rule.from.size
-    head = change.inner.output(rules, rule.to, 0)
-    joining(alphabet, text[start..change.at], head)
-    joining(alphabet, text[start..change.at] + head, change.rest.output(rules, text, end))
     prove reachable.has(change.rule)
     settled_is_enough(alphabet, rules, goal, expansions, reachable, rule.to, 0, change.inner)
     settled_is_enough(alphabet, rules, goal, expansions, reachable, text, end, change.rest)
