@@ -19,3 +19,10 @@
 5. Text that's already allowed and within the budget comes back unchanged.
 6. Text is refused only if nothing fits. The smallest budget that I'm told would work, and one unit
    less wouldn't.
+
+## Other rules
+- Of the versions with the least penalty, the narrowest is returned. So a substitution with no
+  penalty may be used where it isn't needed, unless the whole text is already allowed and fits.
+- If they still tie, the text is kept as it is for as long as possible, and then the substitution
+  that's listed first is used.
+- Nothing fits a negative budget, not even empty text. It's refused like any that's too small.
