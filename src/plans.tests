@@ -6,22 +6,21 @@ fn change(at: Size, index: Size, inner: Plan = :unchanged, rest: Plan = :unchang
   :changed(Frozen.of(Change { at, rule: index, inner, rest }))
 }
 
-fn applied(text: Str, plan: Plan) -> Text {
-  rules = [rule("€", "EUR"), rule("U", ""), rule("...", "…"), rule("x", "x")]
-  Text.from_chars(apply(rules, text.char_list(), plan))
-}
+const listed: List<Rule> = [rule("€", "EUR"), rule("U", ""), rule("...", "…"), rule("x", "x")]
 
 test "the text around each change is kept" {
-  expect applied("5€ or...", :unchanged) == "5€ or..."
-  expect applied("5€ or...!", change(1, 0, rest: change(5, 2))) == "5EUR or…!"
+  expect apply(listed, "5€ or...".char_list(), :unchanged) == "5€ or...".char_list()
+  expect apply(listed, "5€ or...!".char_list(), change(1, 0, rest: change(5, 2)))
+    == "5EUR or…!".char_list()
 }
 
 test "a replacement is changed in its turn" {
-  expect applied("€€", change(0, 0, inner: change(1, 1), rest: change(1, 0))) == "EREUR"
+  expect apply(listed, "€€".char_list(), change(0, 0, inner: change(1, 1), rest: change(1, 0)))
+    == "EREUR".char_list()
 }
 
 test "a chain can be deeper than the call stack" {
   var plan = Plan.unchanged
   for _ in 0..300_000 { plan = change(0, 3, inner: plan) }
-  expect applied("xy", plan) == "xy"
+  expect apply(listed, "xy".char_list(), plan) == "xy".char_list()
 }
