@@ -64,7 +64,8 @@ A line or a message of 160 characters takes under a millisecond. If the least da
 or nothing does, the time is linear: about 0.3 s for a million characters. If the budget forces
 trades, time and memory can grow with the text's size times the budget. With a choice at every third
 character, 1,000 characters took 11 ms, 10,000 took 1.4 s, and 30,000 took 15 s and 1.7 GB. So limit
-the size of text that comes from strangers.
+the size of text that comes from strangers. Only the budget limits the output, so give a real one if
+the substitutions come from strangers too: a few dozen that each double the text can fill any memory.
 
 ## What's proved
 For every alphabet, list of substitutions, text and budget:
