@@ -23,6 +23,13 @@
 ## Other rules
 - Of the versions with the least penalty, the narrowest is returned. So a substitution with no
   penalty may be used where it isn't needed, unless the whole text is already allowed and fits.
-- If they still tie, the text is kept as it is for as long as possible, and then the substitution
-  that's listed first is used.
+- If they still tie, go through the text from its start. The first place that two versions treat
+  differently decides, by the first of these that tells them apart:
+  1. Keeping the character beats replacing it.
+  2. A substitution beats one that's listed later.
+  3. With the same substitution, the replacement that ends up narrower wins. So with "€" to "EUR"
+     (1) and "EUR" to "E" (3), "5€ or 6€" in 10 units is "5E or 6EUR".
+  4. The replacement whose longest chain has fewer substitutions wins. So a free cycle is never
+     followed inside a replacement.
+  5. Go through the replacement from its start, and decide in the same way.
 - Nothing fits a negative budget, not even empty text. It's refused like any that's too small.

@@ -51,6 +51,31 @@ test "a tie goes to the narrower version, then keeps the earlier text, then foll
   expect device([("é", "E", 1), ("é", "e", 1)]).fit("é", 9) == fitted("E", 1, 1)
 }
 
+test "where the same substitution is used, a tie goes to the narrower replacement" {
+  printer = device([("€", "EUR", 1), ("EUR", "E", 3)])
+  expect printer.fit("5€ or 6€", 10) == fitted("5E or 6EUR", 10, 5)
+}
+
+test "a tie inside a replacement goes to the shorter chain, whatever else is in the text" {
+  printer = device([("①", "②", 1), ("②", "③", 1), ("②", "a", 2), ("③", "b", 1)])
+  expect printer.fit("①", 9) == fitted("a", 1, 3)
+  expect printer.fit("①③", 9) == fitted("ab", 2, 4)
+  expect printer.fit("③①", 9) == fitted("ba", 2, 4)
+
+  // Outside a replacement, the list decides.
+  expect printer.fit("②", 9) == fitted("b", 1, 2)
+}
+
+test "a tie between chains of one length keeps the earlier text, then follows the list" {
+  expect device([("…", "a b c", 1), (" ", "", 1)]).fit("…", 4) == fitted("a bc", 4, 2)
+  expect device([("ǽ", "é", 1), ("é", "E", 1), ("é", "e", 1)]).fit("ǽ", 9) == fitted("E", 1, 2)
+}
+
+test "a tie has a winner even if the substitutions that are listed first form a free cycle" {
+  printer = device([("①", "②", 0), ("②", "①", 0), ("①", "a", 1), ("②", "b", 1)])
+  expect printer.fit("①②", 9) == fitted("ba", 2, 2)
+}
+
 test "empty text fits in no space, and nothing fits in less" {
   printer = device([("é", "", 1)])
   expect printer.fit("", 0) == fitted("", 0, 0)

@@ -69,6 +69,17 @@ pub spec fn is_closed(indexes: [Size], rules: [Rule]) -> Bool {
   }
 }
 
+// Whether the map lists this rule under every rule that matches in its replacement.
+pub spec fn is_listed_as_user(users: Map<Size, List<Size>>, rules: [Rule], user: Size) -> Bool {
+  user < rules.size and every at in 0..rules[user].to.size {
+    every index in 0..rules.size {
+      if matches(rules, index, rules[user].to, at) {
+        users.get(index) is some(listed) and listed.has(user)
+      }
+    }
+  }
+}
+
 pub fn Rulebook.new(substitutions: [Substitution]) -> Rulebook fails InvalidSubstitution {
   claim fails == substitutions.any(each => each.from.is_empty() or each.penalty < 0)
   claim if succeeds {
@@ -126,6 +137,40 @@ pub fn Rulebook.reachable_from(self, text: [Char]) -> List<Size> {
   }
 
   found.keys()
+}
+
+// For each rule, returns those of the given rules in whose replacement it matches.
+pub fn Rulebook.users_among(self, indexes: [Size]) -> Map<Size, List<Size>> {
+  proved require every index in indexes { index < @rules.size }
+  claim every user in indexes { is_listed_as_user(result, @rules, user) }
+  claim every _, listed in result {
+    every user in listed { user < @rules.size }
+  }
+
+  var users = Map<Size, List<Size>>()
+  for done, user in indexes {
+    invariant every i in 0..done { is_listed_as_user(users, @rules, indexes[i]) }
+    invariant every _, listed in users {
+      every each in listed { each < @rules.size }
+    }
+
+    var used = Set<Size>()
+    @add_matches(@rules[user].to, edit used)
+    for at, index in used.keys() {
+      invariant every i in 0..done { is_listed_as_user(users, @rules, indexes[i]) }
+      invariant every _, listed in users {
+        every each in listed { each < @rules.size }
+      }
+
+      invariant every i in 0..at {
+        users.get(used.keys()[i]) is some(listed) and listed.has(user)
+      }
+
+      users.get_or_insert(index, []).push(user)
+    }
+  }
+
+  users
 }
 
 fn Rulebook.add_matches(self, text: [Char], edit found: Set<Size>) {

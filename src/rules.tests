@@ -25,3 +25,10 @@ test "the reachable rules are those on a chain from the text, even one that's a 
   expect book.reachable_from("-a-".char_list()) == [3, 2, 0]
   expect book.reachable_from("--".char_list()) == []
 }
+
+test "a rule's users are those in whose replacement it matches" {
+  pairs = [("a", "bc"), ("b", ""), ("bc", "b"), ("x", "b")]
+  book = Rulebook.new(pairs.map(((from, to)) => Substitution { from, to, penalty: 0 }))
+  users = book.users_among([0, 1, 2])
+  expect users.size == 2 and users[1] == [0, 2] and users[2] == [0]
+}

@@ -9,7 +9,7 @@ part search_proof
 import ./alphabet { Alphabet }
 import ./frontiers { Candidate, Cost, Goal, Replacement, Step, cost_of, is_as_good, merge }
 import ./plans { Plan }
-import ./rules { Rule, Rulebook, has_matches, is_closed, matches }
+import ./rules { Rule, Rulebook, has_matches, is_closed, is_listed_as_user, matches }
 
 // The frontier of each rule's replacement. A rule is absent until there's a way to write that.
 type Expansions = Map<Size, List<Candidate>>
@@ -52,36 +52,118 @@ pub fn search(alphabet: Alphabet, book: Rulebook, goal: Goal, text: [Char]) -> L
   scan(alphabet, book, goal, expansions, text)
 }
 
-// As in Bellman-Ford, each pass follows the chains at least one link further. Going round a cycle
-// never helps, so there's at most one pass for each rule, and one more that finds nothing.
+// As in Bellman-Ford, each pass follows the chains one link further. Going round a cycle never
+// helps, so there's at most one pass for each rule, and one more that finds nothing.
+//
+// A pass sees only what earlier passes found. So of two plans that cost the same, the one with the
+// shorter chain is found first and stays, whatever order the rules are scanned in.
 fn expand(alphabet: Alphabet, book: Rulebook, goal: Goal, reachable: [Size]) -> Expansions {
   proved require is_closed(reachable, book.rules)
   claim are_sound(alphabet, book.rules, goal, result)
   claim every index in reachable { is_settled(alphabet, book.rules, goal, result, index) }
 
-  var expansions = Expansions()
-  loop {
+  users = book.users_among(reachable)
+  var expansions = Expansions(), stale = Set.of(reachable)
+  while not stale.is_empty() {
     invariant are_sound(alphabet, book.rules, goal, expansions)
-
-    var has_improved = false
-
-    // The ends of the chains come first, so that two passes are usually enough.
-    for at, index in reverse reachable {
-      invariant has_improved or every i in at..reachable.size {
-        is_settled(alphabet, book.rules, goal, expansions, reachable[i])
-      }
-
-      found = scan(alphabet, book, goal, expansions, book.rules[index].to)
-      if not found.all(candidate => is_known(goal, expansions, index, candidate.cost)) {
-        expansions[index] = found
-        has_improved = true
-      } else {
-        prove every each in found { goal.is_met(known_for(expansions, index), each.cost) }
-      }
+    invariant every index in stale.keys() { index < book.rules.size }
+    invariant every index in reachable {
+      stale.has(index) or is_settled(alphabet, book.rules, goal, expansions, index)
     }
 
-    if not has_improved { return expansions }
+    spec earlier = expansions
+    improved = improvements(alphabet, book, goal, expansions, stale.keys())
+    prove every index in reachable {
+      is_caught_up(alphabet, book.rules, goal, earlier, improved, index)
+    }
+
+    // Another scan can only help a replacement in which one of those rules matches.
+    stale.clear()
+    for index, frontier in improved {
+      invariant are_sound(alphabet, book.rules, goal, expansions)
+      invariant every other in stale.keys() { other < book.rules.size }
+      invariant every other: Size {
+        identical(
+          expansions.get(other),
+          if improved.has(other) and not _rest.has(other) {
+            improved.get(other)
+          } else {
+            earlier.get(other)
+          },
+        )
+      }
+
+      invariant every other: Size {
+        if improved.has(other) and not _rest.has(other) and users.get(other) is some(affected) {
+          every user in affected { stale.has(user) }
+        }
+      }
+
+      expansions[index] = frontier
+      if users.get(index) is some(affected) { stale.extend(affected) }
+    }
+
+    prove every index in reachable {
+      if not stale.has(index) { is_settled(alphabet, book.rules, goal, expansions, index) }
+    } by {
+      stays_complete(
+        alphabet,
+        book.rules,
+        goal,
+        earlier,
+        expansions,
+        book.rules[index].to,
+        known_for(expansions, index),
+      )
+    }
   }
+
+  expansions
+}
+
+// Scans the replacements of these rules, and returns the new frontier of each that improves.
+fn improvements(
+  alphabet: Alphabet,
+  book: Rulebook,
+  goal: Goal,
+  expansions: Expansions,
+  indexes: [Size],
+) -> Expansions {
+  proved require are_sound(alphabet, book.rules, goal, expansions)
+  proved require every index in indexes { index < book.rules.size }
+  claim are_sound(alphabet, book.rules, goal, result)
+  claim every index, _ in result { indexes.has(index) }
+  claim every index in indexes {
+    is_caught_up(alphabet, book.rules, goal, expansions, result, index)
+  }
+
+  var improved = Expansions()
+  for done, index in indexes {
+    invariant are_sound(alphabet, book.rules, goal, improved)
+    invariant every other, _ in improved { indexes.has(other) }
+    invariant every i in 0..done {
+      is_caught_up(alphabet, book.rules, goal, expansions, improved, indexes[i])
+    }
+
+    invariant every other, _ in improved {
+      is_caught_up(alphabet, book.rules, goal, expansions, improved, other)
+    }
+
+    found = scan(alphabet, book, goal, expansions, book.rules[index].to)
+    if found.all(candidate => is_known(goal, expansions, index, candidate.cost)) {
+      prove every each in found { goal.is_met(known_for(expansions, index), each.cost) }
+      continue
+    }
+
+    // A step of no width adds nothing, so this merges the two as they are.
+    improved[index] = if expansions.get(index) is some(known) {
+      merge(goal, known, :keep(0), found)
+    } else {
+      found
+    }
+  }
+
+  improved
 }
 
 fn is_known(goal: Goal, expansions: Expansions, index: Size, cost: Cost) -> Bool {

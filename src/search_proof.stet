@@ -66,6 +66,20 @@ spec fn is_settled(
     )
 }
 
+// Whether this rule's frontier, once it's improved, misses nothing that a scan would now find.
+spec fn is_caught_up(
+  alphabet: Alphabet,
+  rules: [Rule],
+  goal: Goal,
+  expansions: Expansions,
+  improved: Expansions,
+  index: Size,
+) -> Bool {
+  frontier = known_for(if improved.has(index) { improved } else { expansions }, index)
+  index < rules.size
+    and is_complete(alphabet, rules, goal, expansions, rules[index].to, 0, frontier)
+}
+
 // Whether the frontier is as good as a step with this cost, followed by any of `rests`.
 spec fn has_tried(goal: Goal, step: Cost, rests: [Candidate], frontier: [Candidate]) -> Bool {
   every rest in rests { goal.is_met(frontier, step.plus(rest.cost)) }
@@ -213,5 +227,59 @@ proof fn settled_is_enough(
     prove reachable.has(change.rule)
     settled_is_enough(alphabet, rules, goal, expansions, reachable, rule.to, 0, change.inner)
     settled_is_enough(alphabet, rules, goal, expansions, reachable, text, end, change.rest)
+  }
+}
+
+// Whether the two agree on every rule that matches in the text.
+spec fn agree_on(rules: [Rule], earlier: Expansions, later: Expansions, text: [Char]) -> Bool {
+  every at in 0..text.size {
+    every index in 0..rules.size {
+      if matches(rules, index, text, at) {
+        identical(known_for(earlier, index), known_for(later, index))
+      }
+    }
+  }
+}
+
+// A text needn't be scanned again when only the expansions of other rules have changed.
+proof fn stays_complete(
+  alphabet: Alphabet,
+  rules: [Rule],
+  goal: Goal,
+  earlier: Expansions,
+  later: Expansions,
+  text: [Char],
+  frontier: [Candidate],
+) {
+  require agree_on(rules, earlier, later, text)
+  require is_complete(alphabet, rules, goal, earlier, text, 0, frontier)
+  claim is_complete(alphabet, rules, goal, later, text, 0, frontier)
+
+  prove every plan: Plan {
+    if plan.is_valid(rules, text, 0) and needs_only(alphabet, rules, goal, later, plan) {
+      needs_only(alphabet, rules, goal, earlier, plan)
+    }
+  } by {
+    needed_earlier(alphabet, rules, goal, earlier, later, text, 0, plan)
+  }
+}
+
+proof fn needed_earlier(
+  alphabet: Alphabet,
+  rules: [Rule],
+  goal: Goal,
+  earlier: Expansions,
+  later: Expansions,
+  text: [Char],
+  start: Int,
+  plan: Plan,
+) {
+  require agree_on(rules, earlier, later, text)
+  require plan.is_valid(rules, text, start), needs_only(alphabet, rules, goal, later, plan)
+  claim needs_only(alphabet, rules, goal, earlier, plan)
+
+  if plan is :changed(change) {
+    end = change.at + rules[change.rule].from.size
+    needed_earlier(alphabet, rules, goal, earlier, later, text, end, change.rest)
   }
 }
