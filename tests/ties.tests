@@ -1,0 +1,119 @@
+// Holds `fit` to the tie rule in NOTES.md, with a model that ranks versions as that rule reads.
+
+import fitter { Alphabet, Fitted, Fitter, Substitution }
+import random
+
+// The device takes "a", "b" and "c" in one unit, and "€" in two.
+const allowed: List<Text> = ["a", "b", "c", "€"]
+const symbols: List<Text> = allowed + ["w", "x", "y", "z"]
+
+// `chain` is the number of substitutions in the longest chain. `choices` says what was done at each
+// place in the text, in such a way that the smaller of two lists wins a tie.
+data Version { text: Text, width: Int, penalty: Int, chain: Int, choices: List<Int> }
+
+fn keeping(char: Str) -> Version {
+  Version { text: char, width: if char == "€" { 2 } else { 1 }, penalty: 0, chain: 0, choices: [0] }
+}
+
+fn replacing(index: Int, penalty: Int, replacement: Version) -> Version {
+  Version {
+    ..replacement,
+    penalty: penalty + replacement.penalty,
+    chain: 1 + replacement.chain,
+    choices: [1 + index, replacement.width, replacement.chain] + replacement.choices,
+  }
+}
+
+fn joined(head: Version, tail: Version) -> Version {
+  Version {
+    text: head.text + tail.text,
+    width: head.width + tail.width,
+    penalty: head.penalty + tail.penalty,
+    chain: max(head.chain, tail.chain),
+    choices: head.choices + tail.choices,
+  }
+}
+
+// Returns the best version of each width and length of chain. `used` is the chain that led to this
+// text. None is used twice, since leaving out the cycle is no wider, no dearer, and shorter.
+fn versions(substitutions: [Substitution], text: Str, used: [Int] = []) -> List<Version> {
+  if text.is_empty() {
+    return [Version { text, width: 0, penalty: 0, chain: 0, choices: [] }]
+  }
+
+  var all = List<Version>()
+  for char in allowed {
+    rest = text.strip_prefix(char) else continue
+    for tail in versions(substitutions, rest, used) { all.push(joined(keeping(char), tail)) }
+  }
+
+  for index, substitution in substitutions {
+    rest = text.strip_prefix(substitution.from) else continue
+    if used.has(index) { continue }
+    tails = versions(substitutions, rest, used)
+    for replacement in versions(substitutions, substitution.to, used + [index]) {
+      head = replacing(index, substitution.penalty, replacement)
+      for tail in tails { all.push(joined(head, tail)) }
+    }
+  }
+
+  all.sort_by(each => (each.width, each.chain, each.penalty, each.choices[..]))
+  all.dedup_by(each => (each.width, each.chain))
+  all
+}
+
+// Tries each budget that could matter.
+fn compare(substitutions: [Substitution], text: Str) {
+  device = Fitter.new(Alphabet.new("abc", wide: "€"), substitutions)
+  all = versions(substitutions, text)
+  cheapest = all.min_by(each => (each.penalty, each.width)) else return
+  for budget in 0..=cheapest.width {
+    fitting = all.filter(each => each.width <= budget)
+    winner = fitting.min_by(each => (each.penalty, each.width, each.choices[..])) else continue
+    if fits_as_it_is(text, budget) { continue }
+    expect device.fit(text, budget)
+      == Fitted { text: winner.text, width: winner.width, penalty: winner.penalty }
+  }
+}
+
+fn fits_as_it_is(text: Str, budget: Int) -> Bool {
+  text.chars.all(char => allowed.has("{char}")) and text.char_count() + text.count("€") <= budget
+}
+
+fn random_text(edit rng: random.Rng, among: [Text], size: Int) -> Text {
+  var text = ""
+  for _ in 0..size { text.add(among[rng.below(among.size)]) }
+  text
+}
+
+// With so few symbols and penalties, ties are common.
+test "it picks the model's winner in tables with cycles, many of them free" (seed: u64) {
+  var rng = random.new(seed)
+  for _ in 0..20 {
+    var substitutions = List<Substitution>()
+    for _ in 0..4 + rng.below(7) {
+      from = random_text(edit rng, symbols[2..], if rng.below(6) == 0 { 2 } else { 1 })
+      to = random_text(edit rng, symbols, [0, 1, 1, 1, 2, 2][rng.below(6)])
+      substitutions.push(Substitution { from, to, penalty: rng.below(2) })
+    }
+
+    compare(substitutions, random_text(edit rng, symbols, 1 + rng.below(5)))
+  }
+}
+
+// Each symbol has several ways to become earlier ones, so every text can be written.
+test "it picks the model's winner where chains are long and offer trades" (seed: u64) {
+  var rng = random.new(seed)
+  for _ in 0..10 {
+    var substitutions = List<Substitution>()
+    for level in 2..symbols.size {
+      for _ in 0..1 + rng.below(3) {
+        to = random_text(edit rng, symbols[max(0, level - 4)..level], 1 + rng.below(2))
+        substitutions.push(Substitution { from: symbols[level], to, penalty: rng.below(3) })
+      }
+    }
+
+    rng.shuffle(edit substitutions)
+    compare(substitutions, random_text(edit rng, symbols[2..], 1 + rng.below(6)))
+  }
+}
