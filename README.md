@@ -73,7 +73,8 @@ For every alphabet, list of substitutions, text and budget:
 - It comes from the text by listed substitutions, and its penalty is the sum of theirs.
 - No other choice of substitutions, applied as above, fits with a lower total penalty. (A version
   that's 2^63 - 1 units wide doesn't count as fitting.)
-- Text that's already allowed and within the budget comes back unchanged.
+- Text that's already allowed and within the budget comes back unchanged. For any other text, no
+  version with the same penalty is narrower.
 - `fit` fails only for the reason in the table. Some version takes exactly `smallest` units, and
   none takes fewer.
 - `fit` never panics, though it can run out of memory.

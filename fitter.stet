@@ -77,9 +77,12 @@ pub fn Fitter.fit(self, text: Str, budget: Int) -> Fitted fails FitError {
   // No other choice fits with a lower total penalty.
   claim if succeeds { @costs_at_least(original, budget, result.penalty) }
 
-  // Text that's already allowed and within the budget comes back unchanged.
+  // Text that's already allowed and within the budget comes back unchanged. Of any other, no
+  // version with so low a penalty is narrower.
   claim if @alphabet.measure(text) is some(width) and width <= budget {
     succeeds and result.text == text and result.penalty == 0
+  } else if succeeds {
+    @is_narrowest(original, result.penalty, result.width)
   }
 
   // Each failure tells the truth.
@@ -120,6 +123,10 @@ fn Fitter.choose(self, text: [Char], budget: Int) -> Candidate fails FitError {
       and @costs_at_least(text, budget, result.cost.penalty)
   }
 
+  claim if succeeds and result.cost.penalty < too_large {
+    @is_narrowest(text, result.cost.penalty, result.cost.width)
+  }
+
   claim if fails :too_long(smallest) {
     budget < smallest < too_large and @needs_exactly(text, smallest)
   }
@@ -129,7 +136,7 @@ fn Fitter.choose(self, text: [Char], budget: Int) -> Candidate fails FitError {
     not @is_unwritable(text) and @needs_at_least(text, too_large)
   }
 
-  cheapest = search(@alphabet, @book, :cheapest, text).min_by(each => each.cost.penalty) else {
+  cheapest = least_damaged(search(@alphabet, @book, :cheapest, text)) else {
     position = obstacle(@alphabet, @book, text)
     fail :unwritable(Obstacle { char: text[position], position })
   }
@@ -142,7 +149,11 @@ fn Fitter.choose(self, text: [Char], budget: Int) -> Candidate fails FitError {
   if narrowest.cost.width > budget { fail :too_long(narrowest.cost.width) }
 
   trades = search(@alphabet, @book, :within(budget), text)
-  trades.min_by(each => each.cost.penalty) else panic("the narrowest version fits")
+  least_damaged(trades) else panic("the narrowest version fits")
+}
+
+fn least_damaged(frontier: [Candidate]) -> read Candidate? {
+  frontier.min_by(each => (each.cost.penalty, each.cost.width))
 }
 
 // The claims above are written in these terms. A Plan is any choice of substitutions.
@@ -176,6 +187,15 @@ spec fn Fitter.costs_at_least(self, text: [Char], budget: Int, penalty: Int) -> 
   every plan: Plan {
     if @can_write(text, plan) and @width(text, plan) <= min(budget, too_large - 1) {
       plan.penalty(@book.rules) >= penalty
+    }
+  }
+}
+
+// Whether every version with at most this penalty takes at least this many units.
+spec fn Fitter.is_narrowest(self, text: [Char], penalty: Int, units: Int) -> Bool {
+  every plan: Plan {
+    if @can_write(text, plan) and plan.penalty(@book.rules) <= penalty {
+      @width(text, plan) >= units
     }
   }
 }

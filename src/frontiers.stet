@@ -55,17 +55,22 @@ fn Goal.prefers(self, a: Cost, b: Cost) -> Bool {
 // Whether a plan that costs `a` makes one that costs `b` needless, whatever surrounds them.
 pub fn Goal.covers(self, a: Cost, b: Cost) -> Bool {
   match self {
-    :cheapest => a.penalty < b.penalty or (a.penalty == b.penalty and a.width <= b.width)
+    :cheapest => a.penalty <= b.penalty
+      and (a.penalty < b.penalty or a.width <= b.width or b.penalty == too_large)
     :narrowest => a.width <= b.width
     :within(_) => a.width <= b.width and a.penalty <= b.penalty
   }
 }
 
 // Whether the frontier has a plan that's as good for the goal as one with this cost, if it needs
-// one. Unlike `covers`, this doesn't say how ties are broken.
+// one. Of two that are equally cheap the narrower is better, unless their penalties are too large
+// to tell apart.
 pub spec fn Goal.is_met(self, frontier: [Candidate], cost: Cost) -> Bool {
   match self {
-    :cheapest => any each in frontier { each.cost.penalty <= cost.penalty }
+    :cheapest => any each in frontier {
+      each.cost.penalty <= cost.penalty
+        and if each.cost.penalty == cost.penalty < too_large { each.cost.width <= cost.width }
+    }
     :narrowest => any each in frontier { each.cost.width <= cost.width }
     :within(budget) => cost.width > budget or any each in frontier {
       each.cost.width <= cost.width and each.cost.penalty <= cost.penalty
