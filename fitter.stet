@@ -87,7 +87,7 @@ pub fn Fitter.fit(self, text: Str, budget: Int) -> Fitted fails FitError {
 
   // Each failure tells the truth.
   claim if fails :too_long(smallest) { smallest > budget and @needs_exactly(original, smallest) }
-  claim if fails :unwritable(_) { @is_unwritable(original) }
+  claim if fails :unwritable(found) { @is_unwritable(original) and @is_stopped_by(original, found) }
   claim if fails :overflow {
     not @is_unwritable(original)
       and (@needs_at_least(original, too_large)
@@ -131,7 +131,7 @@ fn Fitter.choose(self, text: [Char], budget: Int) -> Candidate fails FitError {
     budget < smallest < too_large and @needs_exactly(text, smallest)
   }
 
-  claim if fails :unwritable(_) { @is_unwritable(text) }
+  claim if fails :unwritable(found) { @is_unwritable(text) and @is_stopped_by(text, found) }
   claim if fails :overflow {
     not @is_unwritable(text) and @needs_at_least(text, too_large)
   }
@@ -167,7 +167,15 @@ spec fn Fitter.width(self, text: [Char], plan: Plan) -> Int {
 }
 
 spec fn Fitter.is_unwritable(self, text: [Char]) -> Bool {
-  every plan: Plan { not @can_write(text, plan) }
+  not plans.is_writable(@alphabet, @book.rules, text)
+}
+
+// Whether this is the character after the longest start of the text that can be written.
+spec fn Fitter.is_stopped_by(self, text: [Char], found: Obstacle) -> Bool {
+  0 <= found.position < text.size
+    and text[found.position] == found.char
+    and not @is_unwritable(text[..found.position])
+    and every end in found.position + 1..=text.size { @is_unwritable(text[..end]) }
 }
 
 spec fn Fitter.needs_at_least(self, text: [Char], units: Int) -> Bool {

@@ -59,6 +59,10 @@ pub spec fn Plan.writes(self, alphabet: Alphabet, rules: [Rule], text: [Char], s
   @is_valid(rules, text, start) and alphabet.allows(@output(rules, text, start))
 }
 
+pub spec fn is_writable(alphabet: Alphabet, rules: [Rule], text: [Char]) -> Bool {
+  any plan: Plan { plan.writes(alphabet, rules, text, 0) }
+}
+
 // The end of a text or of a replacement, which has yet to be written.
 type Part { text: [Char], start: Size, plan: Plan }
 

@@ -4,11 +4,11 @@
 // after it. To use a rule it needs the frontier of that rule's replacement, and so the replacements
 // are scanned first, over and over, until none of their frontiers improves.
 
-part search_proof
+part obstacle_proof, search_proof
 
 import ./alphabet { Alphabet }
 import ./frontiers { Candidate, Cost, Goal, Replacement, Step, cost_of, is_as_good, merge }
-import ./plans { Plan }
+import ./plans { Change, Plan, is_writable }
 import ./rules { Rule, Rulebook, has_matches, is_closed, is_listed_as_user, matches }
 
 // The frontier of each rule's replacement. A rule is absent until there's a way to write that.
@@ -283,16 +283,68 @@ fn frontier_at(
 
 // For a text that no plan can write, returns the furthest position that a plan can get to.
 pub fn obstacle(alphabet: Alphabet, book: Rulebook, text: [Char]) -> Size {
-  expansions = expand(alphabet, book, :narrowest, book.reachable_from(text))
+  proved require not is_writable(alphabet, book.rules, text)
+  claim result < text.size and is_writable(alphabet, book.rules, text[..result])
+  claim every end in result + 1..=text.size { not is_writable(alphabet, book.rules, text[..end]) }
+
+  reachable = book.reachable_from(text)
+  expansions = expand(alphabet, book, :narrowest, reachable)
+  prove every index in reachable { knows_writable(alphabet, book.rules, expansions, index) } by {
+    settled_knows_writable(alphabet, book.rules, expansions, reachable, index)
+  }
+
+  prove Plan.unchanged.writes(alphabet, book.rules, text[..0], 0)
   var is_reached = List.filled(text.size + 1, false), furthest: Size = 0
   is_reached[0] = true
   for at, char in text {
+    invariant is_reached.size == text.size + 1 and is_reached[0]
+    invariant furthest < text.size and furthest <= at and is_reached[furthest]
+    invariant every i in furthest + 1..at { not is_reached[i] }
+    invariant every end in 0..=text.size {
+      if is_reached[end] { is_writable(alphabet, book.rules, text[..end]) }
+    }
+
+    invariant every i in 0..at {
+      if is_reached[i] { has_stepped(alphabet, book.rules, text, is_reached, i) }
+    }
+
     if not is_reached[at] { continue }
     furthest = at
-    if alphabet.width_of(char) is not none { is_reached[at + 1] = true }
-    for index in book.matches_at(text, at) {
-      if expansions.has(index) { is_reached[at + book.rules[index].from.size] = true }
+    if alphabet.width_of(char) is not none {
+      proof extending_by_char(alphabet, book.rules, text, at)
+      is_reached[at + 1] = true
     }
+
+    found = book.matches_at(text, at)
+    for done, index in found {
+      invariant is_reached.size == text.size + 1 and is_reached[0] and is_reached[at]
+      invariant alphabet.width_of(char) is none or is_reached[at + 1]
+      invariant every end in 0..=text.size {
+        if is_reached[end] { is_writable(alphabet, book.rules, text[..end]) }
+      }
+
+      invariant every i in 0..at {
+        if is_reached[i] { has_stepped(alphabet, book.rules, text, is_reached, i) }
+      }
+
+      invariant every i in 0..done {
+        has_followed(alphabet, book.rules, text, is_reached, at, found[i])
+      }
+
+      prove knows_writable(alphabet, book.rules, expansions, index)
+      if expansions.has(index) {
+        proof extending_by_rule(alphabet, book.rules, text, at, index)
+        is_reached[at + book.rules[index].from.size] = true
+      }
+    }
+  }
+
+  prove every end in 0..=text.size {
+    every plan: Plan {
+      if plan.writes(alphabet, book.rules, text[..end], 0) { is_reached[end] }
+    }
+  } by {
+    plan_reaches(alphabet, book.rules, text, is_reached, 0, end, plan)
   }
 
   furthest

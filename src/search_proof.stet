@@ -4,7 +4,9 @@ part of search
 
 spec fn are_sound(alphabet: Alphabet, rules: [Rule], goal: Goal, expansions: Expansions) -> Bool {
   every index, frontier in expansions {
-    index < rules.size and is_sound(alphabet, rules, goal, rules[index].to, 0, frontier)
+    index < rules.size
+      and frontier.size > 0
+      and is_sound(alphabet, rules, goal, rules[index].to, 0, frontier)
   }
 }
 

@@ -1,0 +1,183 @@
+// The terms and lemmas that prove which position `obstacle` returns.
+
+part of search
+
+// Whether the rules that have an expansion are those whose replacement can be written.
+spec fn knows_writable(
+  alphabet: Alphabet,
+  rules: [Rule],
+  expansions: Expansions,
+  index: Size,
+) -> Bool {
+  index < rules.size and expansions.has(index) == is_writable(alphabet, rules, rules[index].to)
+}
+
+proof fn settled_knows_writable(
+  alphabet: Alphabet,
+  rules: [Rule],
+  expansions: Expansions,
+  reachable: [Size],
+  index: Size,
+) {
+  require is_closed(reachable, rules), reachable.has(index)
+  require are_sound(alphabet, rules, :narrowest, expansions)
+  require every each in reachable { is_settled(alphabet, rules, :narrowest, expansions, each) }
+  claim knows_writable(alphabet, rules, expansions, index)
+
+  if expansions.get(index) is some(frontier) {
+    prove frontier[0].plan.writes(alphabet, rules, rules[index].to, 0)
+  }
+
+  prove every plan: Plan {
+    if plan.writes(alphabet, rules, rules[index].to, 0) { expansions.has(index) }
+  } by {
+    settled_is_enough(alphabet, rules, :narrowest, expansions, reachable, rules[index].to, 0, plan)
+  }
+}
+
+// Whether the rule matches here and can be written, or else the position after it is marked.
+spec fn has_followed(
+  alphabet: Alphabet,
+  rules: [Rule],
+  text: [Char],
+  is_reached: [Bool],
+  at: Int,
+  index: Int,
+) -> Bool {
+  if matches(rules, index, text, at) and is_writable(alphabet, rules, rules[index].to) {
+    is_reached.get(at + rules[index].from.size) == true
+  } else {
+    true
+  }
+}
+
+// Whether each position that's one step on from this one is marked.
+spec fn has_stepped(
+  alphabet: Alphabet,
+  rules: [Rule],
+  text: [Char],
+  is_reached: [Bool],
+  at: Int,
+) -> Bool {
+  0 <= at < text.size
+    and (alphabet.width_of(text[at]) is none or is_reached.get(at + 1) == true)
+    and every index in 0..rules.size { has_followed(alphabet, rules, text, is_reached, at, index) }
+}
+
+// A plan for a start of the text only goes through positions that are marked.
+proof fn plan_reaches(
+  alphabet: Alphabet,
+  rules: [Rule],
+  text: [Char],
+  is_reached: [Bool],
+  start: Int,
+  end: Int,
+  plan: Plan,
+) {
+  require 0 <= start <= end <= text.size, is_reached.size == text.size + 1
+  require every at in 0..text.size {
+    if is_reached[at] { has_stepped(alphabet, rules, text, is_reached, at) }
+  }
+
+  require is_reached[start], plan.writes(alphabet, rules, text[..end], start)
+  claim is_reached[end]
+  decreases end - start
+
+  if plan is :changed(change) and change.at == start {
+    replacing(alphabet, rules, text[..end], start, plan)
+    prove matches(rules, change.rule, text, start)
+    prove has_followed(alphabet, rules, text, is_reached, start, change.rule)
+    next = start + rules[change.rule].from.size
+    plan_reaches(alphabet, rules, text, is_reached, next, end, change.rest)
+  } else if start < end {
+    keeping(alphabet, rules, text[..end], start, plan)
+    plan_reaches(alphabet, rules, text, is_reached, start + 1, end, plan)
+  }
+}
+
+// The changes of one plan, and then those of another.
+spec fn joined(first: Plan, second: Plan) -> Plan {
+  :changed(change) = first else return second
+  :changed(Frozen.of(Change {
+    at: change.at,
+    rule: change.rule,
+    inner: change.inner,
+    leaves_nothing: change.leaves_nothing,
+    rest: joined(change.rest, second),
+  }))
+}
+
+proof fn joining(
+  alphabet: Alphabet,
+  rules: [Rule],
+  text: [Char],
+  start: Int,
+  middle: Int,
+  first: Plan,
+  second: Plan,
+) {
+  require 0 <= start <= middle <= text.size
+  require first.writes(alphabet, rules, text[..middle], start)
+  require second.writes(alphabet, rules, text, middle)
+  claim joined(first, second).writes(alphabet, rules, text, start)
+  decreases middle - start
+
+  if first is :changed(change) and change.at == start {
+    replacing(alphabet, rules, text[..middle], start, first)
+    prove matches(rules, change.rule, text, start)
+    joining(
+      alphabet,
+      rules,
+      text,
+      start + rules[change.rule].from.size,
+      middle,
+      change.rest,
+      second,
+    )
+    replacing(alphabet, rules, text, start, joined(first, second))
+  } else if start < middle {
+    keeping(alphabet, rules, text[..middle], start, first)
+    joining(alphabet, rules, text, start + 1, middle, first, second)
+    keeping(alphabet, rules, text, start, joined(first, second))
+  }
+}
+
+// If the text can be written up to a position, and from there on, it all can.
+proof fn extending(alphabet: Alphabet, rules: [Rule], text: [Char], at: Size, last: Plan) {
+  require at <= text.size, is_writable(alphabet, rules, text[..at])
+  require last.writes(alphabet, rules, text, at)
+  claim is_writable(alphabet, rules, text)
+
+  prove every first: Plan {
+    if first.writes(alphabet, rules, text[..at], 0) { is_writable(alphabet, rules, text) }
+  } by {
+    joining(alphabet, rules, text, 0, at, first, last)
+  }
+}
+
+proof fn extending_by_char(alphabet: Alphabet, rules: [Rule], text: [Char], at: Size) {
+  require at < text.size, is_writable(alphabet, rules, text[..at])
+  require alphabet.width_of(text[at]) is not none
+  claim is_writable(alphabet, rules, text[..at + 1])
+
+  prove text[..at + 1][..at] == text[..at]
+
+  extending(alphabet, rules, text[..at + 1], at, :unchanged)
+}
+
+proof fn extending_by_rule(alphabet: Alphabet, rules: [Rule], text: [Char], at: Size, index: Size) {
+  require matches(rules, index, text, at), is_writable(alphabet, rules, text[..at])
+  require is_writable(alphabet, rules, rules[index].to)
+  claim is_writable(alphabet, rules, text[..at + rules[index].from.size])
+
+  longer = text[..at + rules[index].from.size]
+  prove longer[..at] == text[..at]
+  prove matches(rules, index, longer, at)
+  prove every inner: Plan {
+    if inner.writes(alphabet, rules, rules[index].to, 0) { is_writable(alphabet, rules, longer) }
+  } by {
+    last = Plan.changed(Frozen.of(Change { at, rule: index, inner, rest: :unchanged }))
+    replacing(alphabet, rules, longer, at, last)
+    extending(alphabet, rules, longer, at, last)
+  }
+}
