@@ -78,10 +78,10 @@ For every alphabet, list of substitutions, text and budget:
 - `fit` fails only for the reason in the table. Some version takes exactly `smallest` units, and
   none takes fewer.
 - An `Obstacle` names the character after the longest start of the text that can be written.
-- `fit` never panics, though it can run out of memory.
+- `fit` always finishes, whatever cycles the substitutions have, and never panics.
 - `Fitter.new` refuses a list exactly when it has an empty `from` or a negative penalty.
 
 ## What's only tested
-That `fit` always finishes, which index a bad substitution is
+Which index a bad substitution is
 reported at, how ties are broken, and the failures' messages. The tests also compare `fit` with a
 model that lists every version of a text, on 15,000 random tables.

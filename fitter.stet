@@ -96,6 +96,7 @@ pub fn Fitter.fit(self, text: Str, budget: Int) -> Fitted fails FitError {
   }
 
   claim never panics
+  claim terminates
 
   // The search might trade this for a narrower version, if a substitution has no penalty.
   if @alphabet.measure(text) is some(width) and width <= budget {

@@ -75,6 +75,7 @@ pub fn apply(rules: [Rule], text: [Char], plan: Plan) -> List<Char> {
   var written = List<Char>()
   var pending: List<Part> = [Part { text, start: 0, plan }]
   while pending.pop() is some(part) {
+    decreases pending.sum(each => each.plan.part_count())
     invariant every each in pending { each.plan.is_valid(rules, each.text, each.start) }
     invariant written + unwritten(rules, pending) == plan.output(rules, text, 0)
 
@@ -97,4 +98,12 @@ pub fn apply(rules: [Rule], text: [Char], plan: Plan) -> List<Char> {
 spec fn unwritten(rules: [Rule], pending: [Part]) -> [Char] {
   top = pending.last() else return []
   top.plan.output(rules, top.text, top.start) + unwritten(rules, pending[..pending.size - 1])
+}
+
+// The most parts that `apply` takes from its stack to carry out a plan.
+spec fn Plan.part_count(self) -> Int {
+  claim result >= 1
+
+  :changed(change) = self else return 1
+  1 + change.inner.part_count() + change.rest.part_count()
 }

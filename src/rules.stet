@@ -127,11 +127,13 @@ pub fn Rulebook.reachable_from(self, text: [Char]) -> List<Size> {
   var found = Set<Size>(), done: Size = 0
   @add_matches(text, edit found)
   while done < found.size {
+    decreases @rules.size - done
     invariant every index in found.keys() { index < @rules.size }
     invariant every i in 0..done {
       has_matches(found.keys(), @rules, @rules[found.keys()[i]].to)
     }
 
+    proof pigeonhole_in_range(found.keys(), index => index, 0, @rules.size)
     @add_matches(@rules[found.key_at(done)].to, edit found)
     done += 1
   }
@@ -144,14 +146,14 @@ pub fn Rulebook.users_among(self, indexes: [Size]) -> Map<Size, List<Size>> {
   proved require every index in indexes { index < @rules.size }
   claim every user in indexes { is_listed_as_user(result, @rules, user) }
   claim every _, listed in result {
-    every user in listed { user < @rules.size }
+    every user in listed { indexes.has(user) }
   }
 
   var users = Map<Size, List<Size>>()
   for done, user in indexes {
     invariant every i in 0..done { is_listed_as_user(users, @rules, indexes[i]) }
     invariant every _, listed in users {
-      every each in listed { each < @rules.size }
+      every each in listed { indexes.has(each) }
     }
 
     var used = Set<Size>()
@@ -159,7 +161,7 @@ pub fn Rulebook.users_among(self, indexes: [Size]) -> Map<Size, List<Size>> {
     for at, index in used.keys() {
       invariant every i in 0..done { is_listed_as_user(users, @rules, indexes[i]) }
       invariant every _, listed in users {
-        every each in listed { each < @rules.size }
+        every each in listed { indexes.has(each) }
       }
 
       invariant every i in 0..at {

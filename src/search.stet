@@ -4,7 +4,7 @@
 // after it. To use a rule it needs the frontier of that rule's replacement, and so the replacements
 // are scanned first, over and over, until none of their frontiers improves.
 
-part obstacle_proof, search_proof
+part obstacle_proof, passes_proof, search_proof
 
 import ./alphabet { Alphabet }
 import ./frontiers { Candidate, Cost, Goal, Replacement, Step, cost_of, is_as_good, merge }
@@ -64,9 +64,13 @@ fn expand(alphabet: Alphabet, book: Rulebook, goal: Goal, reachable: [Size]) -> 
 
   users = book.users_among(reachable)
   var expansions = Expansions(), stale = Set.of(reachable)
+  spec var passes = 0
   while not stale.is_empty() {
+    decreases reachable.size + 1 - passes
+    invariant stale.is_empty() or passes <= reachable.size
+    invariant has_advanced(alphabet, book.rules, goal, expansions, reachable, passes)
     invariant are_sound(alphabet, book.rules, goal, expansions)
-    invariant every index in stale.keys() { index < book.rules.size }
+    invariant every index in stale.keys() { reachable.has(index) }
     invariant every index in reachable {
       stale.has(index) or is_settled(alphabet, book.rules, goal, expansions, index)
     }
@@ -77,11 +81,25 @@ fn expand(alphabet: Alphabet, book: Rulebook, goal: Goal, reachable: [Size]) -> 
       is_caught_up(alphabet, book.rules, goal, earlier, improved, index)
     }
 
+    prove every index, _ in improved { passes < reachable.size } by {
+      improving_is_early(
+        alphabet,
+        book.rules,
+        goal,
+        earlier,
+        reachable,
+        passes,
+        index,
+        known_for(improved, index),
+      )
+    }
+
     // Another scan can only help a replacement in which one of those rules matches.
     stale.clear()
     for index, frontier in improved {
       invariant are_sound(alphabet, book.rules, goal, expansions)
-      invariant every other in stale.keys() { other < book.rules.size }
+      invariant every other in stale.keys() { reachable.has(other) }
+      invariant stale.is_empty() or passes < reachable.size
       invariant every other: Size {
         identical(
           expansions.get(other),
@@ -116,6 +134,9 @@ fn expand(alphabet: Alphabet, book: Rulebook, goal: Goal, reachable: [Size]) -> 
         known_for(expansions, index),
       )
     }
+
+    proof a_pass_advances(alphabet, book.rules, goal, earlier, expansions, reachable, passes)
+    spec passes += 1
   }
 
   expansions
@@ -132,7 +153,10 @@ fn improvements(
   proved require are_sound(alphabet, book.rules, goal, expansions)
   proved require every index in indexes { index < book.rules.size }
   claim are_sound(alphabet, book.rules, goal, result)
-  claim every index, _ in result { indexes.has(index) }
+  claim every index, frontier in result {
+    indexes.has(index) and is_better(goal, frontier, known_for(expansions, index))
+  }
+
   claim every index in indexes {
     is_caught_up(alphabet, book.rules, goal, expansions, result, index)
   }
@@ -140,7 +164,10 @@ fn improvements(
   var improved = Expansions()
   for done, index in indexes {
     invariant are_sound(alphabet, book.rules, goal, improved)
-    invariant every other, _ in improved { indexes.has(other) }
+    invariant every other, frontier in improved {
+      indexes.has(other) and is_better(goal, frontier, known_for(expansions, other))
+    }
+
     invariant every i in 0..done {
       is_caught_up(alphabet, book.rules, goal, expansions, improved, indexes[i])
     }
@@ -154,6 +181,8 @@ fn improvements(
       prove every each in found { goal.is_met(known_for(expansions, index), each.cost) }
       continue
     }
+
+    prove any each in found { not goal.is_met(known_for(expansions, index), each.cost) }
 
     // A step of no width adds nothing, so this merges the two as they are.
     improved[index] = if expansions.get(index) is some(known) {

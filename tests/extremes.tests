@@ -28,6 +28,14 @@ test "a very long chain is followed to its end" {
   expect device.fit(symbol(50_000), 1) == Fitted { text: "a", width: 1, penalty: 1 }
 }
 
+test "a long cycle is left at its only way out, however large the penalties are" {
+  penalty = each(1, Int.max_value() - 1)
+  back = Substitution { from: symbol(0), to: symbol(5000), penalty: 0 }
+  device = Fitter.new(alphabet, [back] + chain(5000, 1, [("a", penalty)]))
+  expect device.fit(symbol(2500), 1) == Fitted { text: "a", width: 1, penalty }
+  expect device.fit(symbol(2500), 0) fails :too_long(1)
+}
+
 test "the smallest budget is found without writing the text" {
   device = Fitter.new(alphabet, chain(63, 2, [("a", 1), ("bb", 0)]))
   expect device.fit(symbol(62), 160) fails :too_long(smallest) and smallest == 1 << 62

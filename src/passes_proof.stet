@@ -1,0 +1,190 @@
+// Proves that `expand` needs at most one pass for each rule, and one more that finds nothing.
+//
+// After n passes, if a rule's frontier still misses a plan, then n other rules already have plans
+// that are as good: a part of a plan costs no more than the whole, and each pass finds one more of
+// its parts. So once n is the number of rules, nothing is missed.
+
+part of search
+
+// The number of rules whose frontiers are as good as this cost.
+spec fn count_meeting(goal: Goal, expansions: Expansions, reachable: [Size], cost: Cost) -> Int {
+  reachable.count(index => goal.is_met(known_for(expansions, index), cost))
+}
+
+// Whether each plan that a rule's frontier misses is matched by at least this many rules.
+spec fn has_advanced(
+  alphabet: Alphabet,
+  rules: [Rule],
+  goal: Goal,
+  expansions: Expansions,
+  reachable: [Size],
+  passes: Int,
+) -> Bool {
+  every index in reachable {
+    index < rules.size and every plan: Plan {
+      cost = cost_of(alphabet, rules, rules[index].to, 0, plan)
+      if plan.writes(alphabet, rules, rules[index].to, 0) {
+        goal.is_met(known_for(expansions, index), cost)
+          or count_meeting(goal, expansions, reachable, cost) >= passes
+      }
+    }
+  }
+}
+
+// Whether `later` has all that `earlier` has, and all that a scan with `earlier` would find.
+spec fn is_one_pass_on(
+  alphabet: Alphabet,
+  rules: [Rule],
+  goal: Goal,
+  earlier: Expansions,
+  later: Expansions,
+  reachable: [Size],
+) -> Bool {
+  every index in reachable {
+    index < rules.size
+      and is_as_good(goal, known_for(later, index), known_for(earlier, index))
+      and is_complete(alphabet, rules, goal, earlier, rules[index].to, 0, known_for(later, index))
+  }
+}
+
+proof fn dearer_is_met_more(
+  goal: Goal,
+  expansions: Expansions,
+  reachable: [Size],
+  cheaper: Cost,
+  dearer: Cost,
+) {
+  require cheaper.width <= dearer.width, cheaper.penalty <= dearer.penalty
+  claim count_meeting(goal, expansions, reachable, cheaper)
+    <= count_meeting(goal, expansions, reachable, dearer)
+}
+
+proof fn later_meets_more(
+  goal: Goal,
+  earlier: Expansions,
+  later: Expansions,
+  reachable: [Size],
+  cost: Cost,
+  gainer: Size,
+) {
+  require every index in reachable {
+    is_as_good(goal, known_for(later, index), known_for(earlier, index))
+  }
+
+  require reachable.has(gainer)
+  require goal.is_met(known_for(later, gainer), cost),
+    not goal.is_met(known_for(earlier, gainer), cost)
+  claim count_meeting(goal, earlier, reachable, cost) < count_meeting(goal, later, reachable, cost)
+}
+
+// A plan that a pass couldn't find has a part that the pass did find. This is by induction on the
+// plan.
+proof fn finds_a_part(
+  alphabet: Alphabet,
+  rules: [Rule],
+  goal: Goal,
+  earlier: Expansions,
+  later: Expansions,
+  reachable: [Size],
+  passes: Int,
+  text: [Char],
+  start: Int,
+  plan: Plan,
+) {
+  require is_closed(reachable, rules), has_matches(reachable, rules, text)
+  require has_advanced(alphabet, rules, goal, earlier, reachable, passes)
+  require is_one_pass_on(alphabet, rules, goal, earlier, later, reachable)
+  require plan.writes(alphabet, rules, text, start)
+  claim needs_only(alphabet, rules, goal, earlier, plan)
+    or count_meeting(goal, later, reachable, cost_of(alphabet, rules, text, start, plan)) > passes
+
+  if plan is :changed(change) {
+    rule = rules[change.rule]
+    end = change.at + rule.from.size
+    whole = cost_of(alphabet, rules, text, start, plan)
+    inner = cost_of(alphabet, rules, rule.to, 0, change.inner)
+    rest = cost_of(alphabet, rules, text, end, change.rest)
+    prove reachable.has(change.rule)
+    prove change.inner.writes(alphabet, rules, rule.to, 0)
+      and change.rest.writes(alphabet, rules, text, end)
+    dearer_is_met_more(goal, later, reachable, inner, whole)
+    dearer_is_met_more(goal, later, reachable, rest, whole)
+    if goal.is_met(known_for(earlier, change.rule), inner) {
+      finds_a_part(alphabet, rules, goal, earlier, later, reachable, passes, text, end, change.rest)
+    } else if needs_only(alphabet, rules, goal, earlier, change.inner) {
+      later_meets_more(goal, earlier, later, reachable, inner, change.rule)
+    } else {
+      finds_a_part(
+        alphabet,
+        rules,
+        goal,
+        earlier,
+        later,
+        reachable,
+        passes,
+        rule.to,
+        0,
+        change.inner,
+      )
+    }
+  }
+}
+
+proof fn a_pass_advances(
+  alphabet: Alphabet,
+  rules: [Rule],
+  goal: Goal,
+  earlier: Expansions,
+  later: Expansions,
+  reachable: [Size],
+  passes: Int,
+) {
+  require is_closed(reachable, rules)
+  require has_advanced(alphabet, rules, goal, earlier, reachable, passes)
+  require is_one_pass_on(alphabet, rules, goal, earlier, later, reachable)
+  claim has_advanced(alphabet, rules, goal, later, reachable, passes + 1)
+
+  prove every index in reachable {
+    every plan: Plan {
+      if plan.writes(alphabet, rules, rules[index].to, 0) {
+        goal.is_met(known_for(later, index), cost_of(alphabet, rules, rules[index].to, 0, plan))
+          or count_meeting(
+            goal,
+            later,
+            reachable,
+            cost_of(alphabet, rules, rules[index].to, 0, plan),
+          ) > passes
+      }
+    }
+  } by {
+    finds_a_part(alphabet, rules, goal, earlier, later, reachable, passes, rules[index].to, 0, plan)
+  }
+}
+
+// If a pass improves a rule, then there have been fewer passes than there are rules.
+proof fn improving_is_early(
+  alphabet: Alphabet,
+  rules: [Rule],
+  goal: Goal,
+  expansions: Expansions,
+  reachable: [Size],
+  passes: Int,
+  index: Size,
+  frontier: [Candidate],
+) {
+  require has_advanced(alphabet, rules, goal, expansions, reachable, passes)
+  require reachable.has(index), index < rules.size
+  require is_sound(alphabet, rules, goal, rules[index].to, 0, frontier)
+  require is_better(goal, frontier, known_for(expansions, index))
+  claim passes < reachable.size
+
+  if frontier.first_where(each => not goal.is_met(known_for(expansions, index), each.cost))
+      is some(missed) {
+    prove count_meeting(goal, expansions, reachable, missed.cost) >= passes
+    prove count_meeting(goal, expansions, reachable, missed.cost) < reachable.size
+  }
+}
+
+spec fn is_better(goal: Goal, frontier: [Candidate], other: [Candidate]) -> Bool {
+  is_as_good(goal, frontier, other) and any each in frontier { not goal.is_met(other, each.cost) }
+}
