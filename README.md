@@ -79,9 +79,9 @@ For every alphabet, list of substitutions, text and budget:
   none takes fewer.
 - An `Obstacle` names the character after the longest start of the text that can be written.
 - `fit` always finishes, whatever cycles the substitutions have, and never panics.
-- `Fitter.new` refuses a list exactly when it has an empty `from` or a negative penalty.
+- `Fitter.new` refuses a list exactly when it has an empty `from` or a negative penalty, and names
+  the first such substitution.
 
 ## What's only tested
-Which index a bad substitution is
-reported at, how ties are broken, and the failures' messages. The tests also compare `fit` with a
+How ties are broken, and the failures' messages. The tests also compare `fit` with a
 model that lists every version of a text, on 15,000 random tables.

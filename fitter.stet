@@ -46,6 +46,7 @@ FitError is Shown {
 pub fn Fitter.new(take alphabet: Alphabet, substitutions: [Substitution]) -> Fitter
     fails InvalidSubstitution {
   claim fails == substitutions.any(each => each.from.is_empty() or each.penalty < 0)
+  claim if fails problem { problem.is_first_in(substitutions) }
   claim if succeeds { identical(result.alphabet, old alphabet) }
   claim if succeeds {
     result.book.rules.size == substitutions.size

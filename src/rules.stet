@@ -15,6 +15,16 @@ InvalidSubstitution is Shown {
   }
 }
 
+// Whether this names the first bad substitution, and its fault. An empty `from` is reported first.
+pub spec fn InvalidSubstitution.is_first_in(self, substitutions: [Substitution]) -> Bool {
+  index =
+    substitutions.find_where(each => each.from.is_empty() or each.penalty < 0) else return false
+  match self {
+    :empty_from(named) => named == index and substitutions[index].from.is_empty()
+    :negative_penalty(named) => named == index and not substitutions[index].from.is_empty()
+  }
+}
+
 pub type Amount = Int where it >= 0
 
 // A substitution that has been checked, and split into characters.
@@ -82,6 +92,7 @@ pub spec fn is_listed_as_user(users: Map<Size, List<Size>>, rules: [Rule], user:
 
 pub fn Rulebook.new(substitutions: [Substitution]) -> Rulebook fails InvalidSubstitution {
   claim fails == substitutions.any(each => each.from.is_empty() or each.penalty < 0)
+  claim if fails problem { problem.is_first_in(substitutions) }
   claim if succeeds {
     result.rules.size == substitutions.size
       and every index, rule in result.rules { rule.is_for(substitutions[index]) }

@@ -19,6 +19,11 @@ test "a penalty can be zero, but not negative" {
   expect "{InvalidSubstitution.negative_penalty(1)}" == "substitution 1 has a negative penalty"
 }
 
+test "the first bad substitution is the one that's reported" {
+  expect Rulebook.new([deletion("a", -1), deletion("")]) fails :negative_penalty(0)
+  expect Rulebook.new([deletion("", -1), deletion("")]) fails :empty_from(0)
+}
+
 test "the reachable rules are those on a chain from the text, even one that's a cycle" {
   pairs = [("c", "a"), ("x", "a"), ("b", "cc"), ("a", "b")]
   book = Rulebook.new(pairs.map(((from, to)) => Substitution { from, to, penalty: 0 }))
