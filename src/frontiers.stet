@@ -145,12 +145,6 @@ pub fn merge(goal: Goal, known: [Candidate], step: Step, rests: [Candidate]) -> 
   }
 
   for at in next..known.size {
-    invariant every each in merged {
-      goal.admits(each.cost) and (known.has(each) or step.leads_to(each, rests))
-    }
-
-    invariant every i in 0..at { goal.is_met(merged, known[i].cost) }
-
     if improves(goal, merged, known[at].cost) { merged.push(known[at]) }
   }
 

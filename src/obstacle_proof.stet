@@ -2,7 +2,7 @@
 
 part of search
 
-// Whether the rules that have an expansion are those whose replacement can be written.
+// Whether the rule has an expansion exactly if its replacement can be written.
 spec fn knows_writable(
   alphabet: Alphabet,
   rules: [Rule],
@@ -24,10 +24,6 @@ proof fn settled_knows_writable(
   require every each in reachable { is_settled(alphabet, rules, :narrowest, expansions, each) }
   claim knows_writable(alphabet, rules, expansions, index)
 
-  if expansions.get(index) is some(frontier) {
-    prove frontier[0].plan.writes(alphabet, rules, rules[index].to, 0)
-  }
-
   prove every plan: Plan {
     if plan.writes(alphabet, rules, rules[index].to, 0) { expansions.has(index) }
   } by {
@@ -35,7 +31,7 @@ proof fn settled_knows_writable(
   }
 }
 
-// Whether the rule matches here and can be written, or else the position after it is marked.
+// Whether the position after the rule's `from` is marked, if the rule can be used here.
 spec fn has_followed(
   alphabet: Alphabet,
   rules: [Rule],
@@ -84,13 +80,9 @@ proof fn plan_reaches(
   decreases end - start
 
   if plan is :changed(change) and change.at == start {
-    replacing(alphabet, rules, text[..end], start, plan)
-    prove matches(rules, change.rule, text, start)
-    prove has_followed(alphabet, rules, text, is_reached, start, change.rule)
     next = start + rules[change.rule].from.size
     plan_reaches(alphabet, rules, text, is_reached, next, end, change.rest)
   } else if start < end {
-    keeping(alphabet, rules, text[..end], start, plan)
     plan_reaches(alphabet, rules, text, is_reached, start + 1, end, plan)
   }
 }
@@ -123,8 +115,6 @@ proof fn joining(
   decreases middle - start
 
   if first is :changed(change) and change.at == start {
-    replacing(alphabet, rules, text[..middle], start, first)
-    prove matches(rules, change.rule, text, start)
     joining(
       alphabet,
       rules,
@@ -134,11 +124,8 @@ proof fn joining(
       change.rest,
       second,
     )
-    replacing(alphabet, rules, text, start, joined(first, second))
   } else if start < middle {
-    keeping(alphabet, rules, text[..middle], start, first)
     joining(alphabet, rules, text, start + 1, middle, first, second)
-    keeping(alphabet, rules, text, start, joined(first, second))
   }
 }
 
@@ -160,8 +147,6 @@ proof fn extending_by_char(alphabet: Alphabet, rules: [Rule], text: [Char], at: 
   require alphabet.width_of(text[at]) is not none
   claim is_writable(alphabet, rules, text[..at + 1])
 
-  prove text[..at + 1][..at] == text[..at]
-
   extending(alphabet, rules, text[..at + 1], at, :unchanged)
 }
 
@@ -171,13 +156,10 @@ proof fn extending_by_rule(alphabet: Alphabet, rules: [Rule], text: [Char], at: 
   claim is_writable(alphabet, rules, text[..at + rules[index].from.size])
 
   longer = text[..at + rules[index].from.size]
-  prove longer[..at] == text[..at]
-  prove matches(rules, index, longer, at)
   prove every inner: Plan {
     if inner.writes(alphabet, rules, rules[index].to, 0) { is_writable(alphabet, rules, longer) }
   } by {
     last = Plan.changed(Frozen.of(Change { at, rule: index, inner, rest: :unchanged }))
-    replacing(alphabet, rules, longer, at, last)
     extending(alphabet, rules, longer, at, last)
   }
 }

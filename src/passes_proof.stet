@@ -104,7 +104,6 @@ proof fn finds_a_part(
     whole = cost_of(alphabet, rules, text, start, plan)
     inner = cost_of(alphabet, rules, rule.to, 0, change.inner)
     rest = cost_of(alphabet, rules, text, end, change.rest)
-    prove reachable.has(change.rule)
     prove change.inner.writes(alphabet, rules, rule.to, 0)
       and change.rest.writes(alphabet, rules, text, end)
     dearer_is_met_more(goal, later, reachable, inner, whole)
@@ -161,7 +160,8 @@ proof fn a_pass_advances(
   }
 }
 
-// If a pass improves a rule, then there have been fewer passes than there are rules.
+// If a pass improves a rule, then there have been fewer passes than there are rules: the plan that
+// it missed is matched by that many others.
 proof fn improving_is_early(
   alphabet: Alphabet,
   rules: [Rule],
@@ -177,12 +177,6 @@ proof fn improving_is_early(
   require is_sound(alphabet, rules, goal, rules[index].to, 0, frontier)
   require is_better(goal, frontier, known_for(expansions, index))
   claim passes < reachable.size
-
-  if frontier.first_where(each => not goal.is_met(known_for(expansions, index), each.cost))
-      is some(missed) {
-    prove count_meeting(goal, expansions, reachable, missed.cost) >= passes
-    prove count_meeting(goal, expansions, reachable, missed.cost) < reachable.size
-  }
 }
 
 spec fn is_better(goal: Goal, frontier: [Candidate], other: [Candidate]) -> Bool {

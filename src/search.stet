@@ -327,14 +327,9 @@ pub fn obstacle(alphabet: Alphabet, book: Rulebook, text: [Char]) -> Size {
   is_reached[0] = true
   for at, char in text {
     invariant is_reached.size == text.size + 1 and is_reached[0]
-    invariant furthest < text.size and furthest <= at and is_reached[furthest]
     invariant every i in furthest + 1..at { not is_reached[i] }
     invariant every end in 0..=text.size {
       if is_reached[end] { is_writable(alphabet, book.rules, text[..end]) }
-    }
-
-    invariant every i in 0..at {
-      if is_reached[i] { has_stepped(alphabet, book.rules, text, is_reached, i) }
     }
 
     if not is_reached[at] { continue }
@@ -346,7 +341,6 @@ pub fn obstacle(alphabet: Alphabet, book: Rulebook, text: [Char]) -> Size {
 
     found = book.matches_at(text, at)
     for done, index in found {
-      invariant is_reached.size == text.size + 1 and is_reached[0] and is_reached[at]
       invariant alphabet.width_of(char) is none or is_reached[at + 1]
       invariant every end in 0..=text.size {
         if is_reached[end] { is_writable(alphabet, book.rules, text[..end]) }

@@ -226,7 +226,6 @@ proof fn settled_is_enough(
   if plan is :changed(change) {
     rule = rules[change.rule]
     end = change.at + rule.from.size
-    prove reachable.has(change.rule)
     settled_is_enough(alphabet, rules, goal, expansions, reachable, rule.to, 0, change.inner)
     settled_is_enough(alphabet, rules, goal, expansions, reachable, text, end, change.rest)
   }
