@@ -93,4 +93,5 @@ test "a failure says what to do about it" {
   expect "{FitError.too_long(6)}" == "the text needs a budget of at least 6"
   expect "{FitError.unwritable(Obstacle { char: 'ß', position: 2 })}"
     == "U+00DF at position 2 can't be written in the alphabet"
+  expect "{FitError.overflow}" == "the text's penalty or width is too large to count"
 }
