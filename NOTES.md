@@ -9,6 +9,9 @@
   character that no chain of substitutions gets rid of, and it names that character.
 - **May an allowed character be replaced?** Here it may, as when a wide "€" becomes "E" to save a
   unit.
+- **Which version wins a tie?** The spec doesn't say, and the rule is below. Inside a replacement a
+  shorter chain comes before the order of the list, since with a cycle of free substitutions, always
+  taking the one that's listed first might never end.
 
 ## Rules that must always hold
 1. The device is never sent a character that it doesn't accept.
@@ -19,6 +22,7 @@
 5. Text that's already allowed and within the budget comes back unchanged.
 6. Text is refused only if nothing fits. The smallest budget that I'm told would work, and one unit
    less wouldn't.
+7. I always get an answer, even if my substitutions form cycles.
 
 ## Other rules
 - Of the versions with the least penalty, the narrowest is returned. So a substitution with no
@@ -29,7 +33,6 @@
   2. A substitution beats one that's listed later.
   3. With the same substitution, the replacement that ends up narrower wins. So with "€" to "EUR"
      (1) and "EUR" to "E" (3), "5€ or 6€" in 10 units is "5E or 6EUR".
-  4. The replacement whose longest chain has fewer substitutions wins. So a free cycle is never
-     followed inside a replacement.
+  4. The replacement whose longest chain has fewer substitutions wins.
   5. Go through the replacement from its start, and decide in the same way.
 - Nothing fits a negative budget, not even empty text. It's refused like any that's too small.

@@ -56,6 +56,8 @@ demo/main.stet is a longer example.
   substitution adds its penalty. Cycles are harmless.
 - A `from` matches within the original text, or within one replacement, and never across the edge of
   a replacement. With "…" to "..." and ".." to ".", "…" can become "..", but "…." can't.
+- Of the least damaged versions, the narrowest is returned. NOTES.md says which wins if they still
+  tie.
 - Characters are Unicode code points, compared exactly. An "e" with a combining accent isn't "é", so
   list both if your text may have both. A `from` matches inside words too.
 
@@ -66,6 +68,8 @@ trades, time and memory can grow with the text's size times the budget. With a c
 character, 1,000 characters took 11 ms, 10,000 took 1.4 s, and 30,000 took 15 s and 1.7 GB. So limit
 the size of text that comes from strangers. Only the budget limits the output, so give a real one if
 the substitutions come from strangers too: a few dozen that each double the text can fill any memory.
+The search also makes a pass over the substitutions for each link in the longest useful chain. That
+only shows in odd tables: a chain of 1,000 links, each with a dearer way out, took 0.3 s.
 
 ## What's proved
 For every alphabet, list of substitutions, text and budget:
@@ -82,6 +86,16 @@ For every alphabet, list of substitutions, text and budget:
 - `Fitter.new` refuses a list exactly when it has an empty `from` or a negative penalty, and names
   the first such substitution.
 
+The proofs stop here:
+- "Finishes" isn't "finishes soon". No limit on time or memory is proved, and `fit` can run out of
+  memory (see Speed).
+- What counts as a choice of substitutions is defined by `Plan.is_valid`, `output` and `penalty` in
+  src/plans.stet, and the claims rest on those.
+
 ## What's only tested
-How ties are broken, and the failures' messages. The tests also compare `fit` with a
-model that lists every version of a text, on 15,000 random tables.
+- Which version wins a tie of both penalty and width. tests/ties.tests compares the exact text with a
+  model of the rule in NOTES.md, on random tables with chains and free cycles, and texts of up to six
+  characters.
+- That `Plan`'s definitions match "How substitutions apply". tests/model.tests compares `fit` with a
+  model that lists every version of a text without them, on 15,000 random tables.
+- The failures' messages, and that long chains, long cycles and long texts are quick.
