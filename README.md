@@ -82,7 +82,8 @@ For every alphabet, list of substitutions, text and budget:
 - `fit` fails only for the reason in the table. Some version takes exactly `smallest` units, and
   none takes fewer.
 - An `Obstacle` names the character after the longest start of the text that can be written.
-- `fit` always finishes, whatever cycles the substitutions have, and never panics.
+- `Alphabet.new`, `measure`, `Fitter.new` and `fit` always finish and never panic, whatever cycles
+  the substitutions have.
 - `Fitter.new` refuses a list exactly when it has an empty `from` or a negative penalty, and names
   the first such substitution.
 

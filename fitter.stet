@@ -53,6 +53,9 @@ pub fn Fitter.new(take alphabet: Alphabet, substitutions: [Substitution]) -> Fit
       and every index, rule in result.book.rules { rule.is_for(substitutions[index]) }
   }
 
+  claim never panics
+  claim terminates
+
   Fitter { alphabet, book: Rulebook.new(substitutions) }
 }
 

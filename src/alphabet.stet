@@ -17,6 +17,9 @@ pub fn Alphabet.new(narrow: Str, wide: Str = "") -> Alphabet {
     }
   }
 
+  claim never panics
+  claim terminates
+
   var widths = Map<Char, Width>()
   for char in narrow.char_list() { widths[char] = 1 }
   for char in wide.char_list() { widths[char] = 2 }
@@ -30,6 +33,8 @@ pub fn Alphabet.width_of(self, char: Char) -> Width? { @widths.get(char) }
 pub fn Alphabet.measure(self, text: Str) -> Int? {
   claim (result is not none) == @allows(text.char_list())
   claim if result is some(units) { units == @width(text.char_list()) }
+  claim never panics
+  claim terminates
 
   var total = 0
   for char in text.char_list() { total += try @width_of(char) }
