@@ -3,8 +3,16 @@
 ## Open questions about the spec
 - **Can a substitution replace several characters at once?** The spec's examples replace one. Here
   it can, since "e" with a combining accent, "\r\n" and "Street" all need that. Such a match has to
-  lie wholly in the original text, or wholly in one replacement. If it could straddle the edge of a
-  replacement, no program could always find the best version (that's general string rewriting).
+  lie wholly in the original text, or wholly in one replacement. So with "ß" to "ss" and "Strasse" to
+  "Str.", "Straße" is refused for 4 units, though a person would get it there. If a match could
+  straddle the edge of a replacement, no program could always find the best version (that's general
+  string rewriting), so allowing it means giving up rules 4 and 6 for such tables.
+- **May a penalty be `Int.max_value()`, to mean "last resort"?** Here the table is accepted, but text
+  that needs that substitution fails with `:overflow`, though it fits. That's an exception to rule 6.
+  To return such text, `Fitted.penalty` would have to be wider than an Int, or stop being exact.
+- **Should a free substitution be used where it isn't needed?** Here it is, if it saves space and the
+  text has to change anyway. With a free "and" to "&", "sandy cafe" is unchanged, but "sandy café"
+  becomes "s&y cafe" in any budget. The other way is to prefer the fewest changes to the narrowest.
 - **What if no budget would work?** The spec has two outcomes. There's a third, for text with a
   character that no chain of substitutions gets rid of, and it names that character.
 - **May an allowed character be replaced?** Here it may, as when a wide "€" becomes "E" to save a
@@ -21,14 +29,12 @@
 4. No other choice of substitutions fits with a lower total penalty.
 5. Text that's already allowed and within the budget comes back unchanged.
 6. Text is refused only if nothing fits. The smallest budget that I'm told would work, and one unit
-   less wouldn't.
+   less wouldn't. (A total of 2^63 - 1 or more is refused as `:overflow`: see above.)
 7. I always get an answer, even if my substitutions form cycles.
 
 ## Other rules
-- Of the versions with the least penalty, the narrowest is returned. So a substitution with no
-  penalty may be used where it isn't needed, unless the whole text is already allowed and fits.
-- If they still tie, go through the text from its start. The first place that two versions treat
-  differently decides, by the first of these that tells them apart:
+- If versions tie in both penalty and width, go through the text from its start. The first place that
+  two of them treat differently decides, by the first of these that tells them apart:
   1. Keeping the character beats replacing it.
   2. A substitution beats one that's listed later.
   3. With the same substitution, the replacement that ends up narrower wins. So with "€" to "EUR"

@@ -48,16 +48,18 @@ demo/main.stet is a longer example.
 |-|-|
 | `:too_long(smallest)` | Nothing fits. `smallest` is the smallest budget that would work. |
 | `:unwritable(Obstacle { char, position })` | No budget would work, because no substitutions get past this character. The position counts characters from 0. |
-| `:overflow` | The least penalty, or the smallest budget, is 2^63 - 1 or more. |
+| `:overflow` | The least penalty, or the smallest budget, is 2^63 - 1 or more. So give a last resort a penalty such as a million, and not `Int.max_value()`. |
 
 ## How substitutions apply
 - `from` is one character or several. `to` can be empty, which deletes it.
 - A replacement can be rewritten in its turn, as "€" becomes "EUR" and then "E" above. Each use of a
   substitution adds its penalty. Cycles are harmless.
 - A `from` matches within the original text, or within one replacement, and never across the edge of
-  a replacement. With "…" to "..." and ".." to ".", "…" can become "..", but "…." can't.
-- Of the least damaged versions, the narrowest is returned. NOTES.md says which wins if they still
-  tie.
+  a replacement. With "ß" to "ss" and "Strasse" to "Str.", "Straße" can't become "Str.", so list
+  that spelling too. And " and " and " the " can't both be replaced where they share a space.
+- Of the least damaged versions, the narrowest is returned. So if the text has to change at all, a
+  substitution with no penalty is used wherever it saves space. Give it a penalty to use it only when
+  it's needed. NOTES.md says which version wins if they still tie.
 - Characters are Unicode code points, compared exactly. An "e" with a combining accent isn't "é", so
   list both if your text may have both. A `from` matches inside words too.
 
@@ -75,8 +77,7 @@ only shows in odd tables: a chain of 1,000 links, each with a dearer way out, to
 For every alphabet, list of substitutions, text and budget:
 - The output uses only allowed characters, its width is as reported, and that's within the budget.
 - It comes from the text by listed substitutions, and its penalty is the sum of theirs.
-- No other choice of substitutions, applied as above, fits with a lower total penalty. (A version
-  that's 2^63 - 1 units wide doesn't count as fitting.)
+- No other choice of substitutions fits with a lower total penalty.
 - Text that's already allowed and within the budget comes back unchanged. For any other text, no
   version with the same penalty is narrower.
 - `fit` fails only for the reason in the table. Some version takes exactly `smallest` units, and
@@ -90,8 +91,11 @@ For every alphabet, list of substitutions, text and budget:
 The proofs stop here:
 - "Finishes" isn't "finishes soon". No limit on time or memory is proved, and `fit` can run out of
   memory (see Speed).
-- What counts as a choice of substitutions is defined by `Plan.is_valid`, `output` and `penalty` in
-  src/plans.stet, and the claims rest on those.
+- A "choice" or a "version" is one that "How substitutions apply" allows, so one that needs a match
+  across the edge of a replacement doesn't count. The claims rest on how `Plan.is_valid`, `output`
+  and `penalty` in src/plans.stet define that.
+- Counting stops at 2^63 - 1. A version that wide never fits. One with that much penalty gives
+  `:overflow`, even at the budget that `:too_long` named.
 
 ## What's only tested
 - Which version wins a tie of both penalty and width. tests/ties.tests compares the exact text with a

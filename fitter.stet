@@ -24,7 +24,7 @@ pub type FitError =
   | too_long(Int)
   // No budget would work.
   | unwritable(Obstacle)
-  // The least penalty or the smallest budget is too large for an Int.
+  // The least penalty or the smallest budget is Int.max_value() or more.
   | overflow
 
 // The first character that no choice of substitutions gets past. The position counts characters

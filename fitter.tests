@@ -45,6 +45,27 @@ test "several characters can be replaced at once, but not across the edge of a r
   expect printer.fit("….", 2) fails :too_long(3)
 }
 
+test "a word has to be listed as it's spelled in the text, and matches can't share a space" {
+  rows = [("ß", "ss", 1), ("Strasse", "Str.", 1)]
+  expect device(rows).fit("Straße", 4) fails :too_long(7)
+  expect device(rows + [("Straße", "Str.", 2)]).fit("Straße", 4) == fitted("Str.", 4, 2)
+  expect device([(" and ", " n ", 1), (" the ", " ", 1)]).fit("cat and the dog", 9) fails :too_long(
+    11
+  )
+}
+
+test "a free substitution that saves space is used whenever the text has to change" {
+  printer = device([("é", "e", 1), ("and", "n", 0)])
+  expect printer.fit("sandy cafe", 99) == fitted("sandy cafe", 10, 0)
+  expect printer.fit("sandy café", 99) == fitted("sny cafe", 8, 1)
+}
+
+test "the largest Int as a penalty is too large to count, even at the smallest budget" {
+  printer = device([("☃", "x", Int.max_value())])
+  expect printer.fit("☃", 0) fails :too_long(1)
+  expect printer.fit("☃", 1) fails :overflow
+}
+
 test "a tie goes to the narrower version, then keeps the earlier text, then follows the list" {
   expect device([("é", "ee", 1), ("é", "e", 1)]).fit("é", 9) == fitted("e", 1, 1)
   expect device([(" ", "", 1)]).fit("a b c d", 6) == fitted("a b cd", 6, 1)
