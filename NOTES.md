@@ -13,6 +13,10 @@
 - **Should a free substitution be used where it isn't needed?** Here it is, if it saves space and the
   text has to change anyway. With a free "and" to "&", "sandy cafe" is unchanged, but "sandy café"
   becomes "s&y cafe" in any budget. The other way is to prefer the fewest changes to the narrowest.
+- **How long can a text be?** The spec's devices take short ones, so there's no limit, and the search
+  is exact. If a large budget forces a trade, 30,000 characters take over 1 GB, and 100,000 over 6 GB
+  (README.md, "Speed"). For whole documents, it would need a search that keeps less, or a limit on
+  work with a failure of its own.
 - **What if no budget would work?** The spec has two outcomes. There's a third, for text with a
   character that no chain of substitutions gets rid of, and it names that character.
 - **May an allowed character be replaced?** Here it may, as when a wide "€" becomes "E" to save a

@@ -64,14 +64,20 @@ demo/main.stet is a longer example.
   list both if your text may have both. A `from` matches inside words too.
 
 ## Speed
-A line or a message of 160 characters takes under a millisecond. If the least damaged version fits,
-or nothing does, the time is linear: about 0.3 s for a million characters. If the budget forces
-trades, time and memory can grow with the text's size times the budget. With a choice at every third
-character, 1,000 characters took 11 ms, 10,000 took 1.4 s, and 30,000 took 15 s and 1.7 GB. So limit
-the size of text that comes from strangers. Only the budget limits the output, so give a real one if
-the substitutions come from strangers too: a few dozen that each double the text can fill any memory.
-The search also makes a pass over the substitutions for each link in the longest useful chain. That
-only shows in odd tables: a chain of 1,000 links, each with a dearer way out, took 0.3 s.
+With an ordinary table, a line or a message of 160 characters takes under a millisecond. If the least
+damaged version fits, or nothing does, the time is linear: about 0.3 s for a million characters.
+Three things cost more:
+- **A long text with a large budget that forces trades,** even of one unit. Time and memory can grow
+  with the text's size times the budget. With a choice at every third character, 1,000 characters
+  took 11 ms, 10,000 took 1.4 s, and 30,000 took 15 s and 1.7 GB. 100,000 characters of English were
+  stopped at 6 GB. So limit the size of text that comes from strangers.
+- **Thousands of substitutions that start with the same character,** such as a space. Each is tried
+  wherever that character is. With 10,000 of them, a message took 11 ms.
+- **Odd tables, even on one character of text.** A chain of 1,000 links, each with a dearer way out,
+  took 0.3 s, and one of 4,000 took 8 s. A table of 200 substitutions that was built to be slow took
+  15 s at a budget of 160. With no budget, a few dozen that each double the text can fill any memory.
+  So if the substitutions come from strangers, give a real budget, and limit the call's CPU time too
+  (`stet doc TASKS.limits`).
 
 ## What's proved
 For every alphabet, list of substitutions, text and budget:

@@ -131,7 +131,7 @@ pub fn Rulebook.matches_at(self, text: [Char], at: Size) -> List<Size> {
 }
 
 // Returns the rules that match in the text, then those that match in their replacements, and so on.
-// A search looks at no others, so a large table costs a short text nothing.
+// A search scans the replacements of no others.
 pub fn Rulebook.reachable_from(self, text: [Char]) -> List<Size> {
   claim has_matches(result, @rules, text) and is_closed(result, @rules)
 
