@@ -5,12 +5,14 @@ pub module
 
 import ./src/alphabet as alphabets
 import ./src/frontiers { Candidate, too_large }
+import ./src/passages { Passage }
 import ./src/plans { Plan }
 import ./src/rules { Rulebook }
 import ./src/search { obstacle, search }
 
 pub type Alphabet = alphabets.Alphabet
 pub type Substitution = rules.Substitution
+pub type Piece = passages.Piece
 pub type InvalidSubstitution = rules.InvalidSubstitution
 
 // A device's alphabet and substitutions. Make it once, and use it for any number of texts.
@@ -62,7 +64,7 @@ pub fn Fitter.new(take alphabet: Alphabet, substitutions: [Substitution]) -> Fit
 // Returns the version of the text with the least total penalty, of those that use only the alphabet
 // and take at most `budget` units. Text that already does comes back unchanged.
 pub fn Fitter.fit(self, text: Str, budget: Int) -> Fitted fails FitError {
-  spec original = text.char_list()
+  spec original = Passage { chars: text.char_list() }
 
   // The output uses only allowed characters, and never exceeds the budget.
   claim if succeeds {
@@ -73,7 +75,7 @@ pub fn Fitter.fit(self, text: Str, budget: Int) -> Fitted fails FitError {
   claim if succeeds {
     any plan: Plan {
       @can_write(original, plan)
-        and result.text.char_list() == plan.output(@book.rules, original, 0)
+        and result.text.char_list() == plan.output(@book.rules, original.chars, 0)
         and result.penalty == plan.penalty(@book.rules)
     }
   }
@@ -102,15 +104,28 @@ pub fn Fitter.fit(self, text: Str, budget: Int) -> Fitted fails FitError {
   claim never panics
   claim terminates
 
+  @fit_marked(text, [], budget)
+}
+
+// Like `fit`, for the text that the pieces make when they're joined. Each protected piece comes out
+// exactly as it went in.
+pub fn Fitter.fit_pieces(self, pieces: [Piece], budget: Int) -> Fitted fails FitError {
+  (chars, protected) = passages.join(pieces)
+  @fit_marked(Text.from_chars(chars), protected, budget)
+}
+
+fn Fitter.fit_marked(self, text: Str, protected: [Bool], budget: Int) -> Fitted fails FitError {
+  spec original = Passage { chars: text.char_list(), protected }
+
   // The search might trade this for a narrower version, if a substitution has no penalty.
   if @alphabet.measure(text) is some(width) and width <= budget {
     prove @can_write(original, :unchanged)
-      and Plan.unchanged.output(@book.rules, original, 0) == original
+      and Plan.unchanged.output(@book.rules, original.chars, 0) == original.chars
     return Fitted { text, width, penalty: 0 }
   }
 
   chars = text.char_list()
-  best = @choose(chars, min(budget, too_large - 1))
+  best = @choose(Passage { chars, protected }, min(budget, too_large - 1))
   if best.cost.penalty == too_large { fail :overflow }
 
   output = Text.from_chars(plans.apply(@book.rules, chars, best.plan))
@@ -118,7 +133,7 @@ pub fn Fitter.fit(self, text: Str, budget: Int) -> Fitted fails FitError {
 }
 
 // The first two searches take linear time, and settle the matter unless the budget forces a trade.
-fn Fitter.choose(self, text: [Char], budget: Int) -> Candidate fails FitError {
+fn Fitter.choose(self, text: Passage, budget: Int) -> Candidate fails FitError {
   proved require budget < too_large
   claim if succeeds {
     @can_write(text, result.plan)
@@ -143,7 +158,7 @@ fn Fitter.choose(self, text: [Char], budget: Int) -> Candidate fails FitError {
 
   cheapest = least_damaged(search(@alphabet, @book, :cheapest, text)) else {
     position = obstacle(@alphabet, @book, text)
-    fail :unwritable(Obstacle { char: text[position], position })
+    fail :unwritable(Obstacle { char: text.chars[position], position })
   }
 
   if cheapest.cost.width <= budget { return cheapest }
@@ -163,40 +178,40 @@ fn least_damaged(frontier: [Candidate]) -> read Candidate? {
 
 // The claims above are written in these terms. A Plan is any choice of substitutions.
 
-spec fn Fitter.can_write(self, text: [Char], plan: Plan) -> Bool {
+spec fn Fitter.can_write(self, text: Passage, plan: Plan) -> Bool {
   plan.writes(@alphabet, @book.rules, text, 0)
 }
 
-spec fn Fitter.width(self, text: [Char], plan: Plan) -> Int {
-  @alphabet.width(plan.output(@book.rules, text, 0))
+spec fn Fitter.width(self, text: Passage, plan: Plan) -> Int {
+  @alphabet.width(plan.output(@book.rules, text.chars, 0))
 }
 
-spec fn Fitter.is_unwritable(self, text: [Char]) -> Bool {
+spec fn Fitter.is_unwritable(self, text: Passage) -> Bool {
   not plans.is_writable(@alphabet, @book.rules, text)
 }
 
 // Whether this is the character after the longest start of the text that can be written.
-spec fn Fitter.is_stopped_by(self, text: [Char], found: Obstacle) -> Bool {
-  0 <= found.position < text.size
-    and text[found.position] == found.char
-    and not @is_unwritable(text[..found.position])
-    and every end in found.position + 1..=text.size { @is_unwritable(text[..end]) }
+spec fn Fitter.is_stopped_by(self, text: Passage, found: Obstacle) -> Bool {
+  0 <= found.position < text.chars.size
+    and text.chars[found.position] == found.char
+    and not @is_unwritable(text.up_to(found.position))
+    and every end in found.position + 1..=text.chars.size { @is_unwritable(text.up_to(end)) }
 }
 
-spec fn Fitter.needs_at_least(self, text: [Char], units: Int) -> Bool {
+spec fn Fitter.needs_at_least(self, text: Passage, units: Int) -> Bool {
   every plan: Plan {
     if @can_write(text, plan) { @width(text, plan) >= units }
   }
 }
 
-spec fn Fitter.needs_exactly(self, text: [Char], units: Int) -> Bool {
+spec fn Fitter.needs_exactly(self, text: Passage, units: Int) -> Bool {
   @needs_at_least(text, units)
     and any plan: Plan { @can_write(text, plan) and @width(text, plan) == units }
 }
 
 // Whether every version that fits has at least this penalty. One that's 2^63 - 1 units wide doesn't
 // count as fitting.
-spec fn Fitter.costs_at_least(self, text: [Char], budget: Int, penalty: Int) -> Bool {
+spec fn Fitter.costs_at_least(self, text: Passage, budget: Int, penalty: Int) -> Bool {
   every plan: Plan {
     if @can_write(text, plan) and @width(text, plan) <= min(budget, too_large - 1) {
       plan.penalty(@book.rules) >= penalty
@@ -205,7 +220,7 @@ spec fn Fitter.costs_at_least(self, text: [Char], budget: Int, penalty: Int) -> 
 }
 
 // Whether every version with at most this penalty takes at least this many units.
-spec fn Fitter.is_narrowest(self, text: [Char], penalty: Int, units: Int) -> Bool {
+spec fn Fitter.is_narrowest(self, text: Passage, penalty: Int, units: Int) -> Bool {
   every plan: Plan {
     if @can_write(text, plan) and plan.penalty(@book.rules) <= penalty {
       @width(text, plan) >= units

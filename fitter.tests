@@ -1,4 +1,4 @@
-const letters = "abcdefghijklmnopqrstuvwxyzABCDEFGHIJKLMNOPQRSTUVWXYZ0123456789 ."
+const letters = "abcdefghijklmnopqrstuvwxyzABCDEFGHIJKLMNOPQRSTUVWXYZ0123456789 .+"
 
 fn device(rows: [(Str, Str, Int)], wide: Str = "") -> Fitter {
   substitutions = rows.map(((from, to, penalty)) => Substitution { from, to, penalty })
@@ -115,4 +115,35 @@ test "a failure says what to do about it" {
   expect "{FitError.unwritable(Obstacle { char: 'ß', position: 2 })}"
     == "U+00DF at position 2 can't be written in the alphabet"
   expect "{FitError.overflow}" == "the text's penalty or width is too large to count"
+}
+
+test "a protected piece comes out as it went in, and counts toward the budget" {
+  bank = device([("Rechnung", "Rg.", 3), (" ", "", 5), ("ü", "ue", 1), ("ü", "u", 2)])
+  pieces: List<Piece> = [:free("Rechnung "), :protected("2027 114"), :free(" Müller")]
+  expect bank.fit_pieces(pieces, 25) == fitted("Rechnung 2027 114 Mueller", 25, 1)
+  expect bank.fit_pieces(pieces, 19) == fitted("Rg. 2027 114 Muller", 19, 5)
+  expect bank.fit_pieces(pieces, 17) == fitted("Rg.2027 114Muller", 17, 15)
+  expect bank.fit_pieces(pieces, 16) fails :too_long(17)
+}
+
+test "a match runs across free and empty pieces, but includes no protected character" {
+  printer = device([("and", "+", 2)])
+  expect printer.fit_pieces([:free("a"), :protected(""), :free(""), :free("nd")], 2)
+    == fitted("+", 1, 2)
+  expect printer.fit_pieces([:protected("a"), :free("nd")], 2) fails :too_long(3)
+  expect printer.fit_pieces([:free("a"), :protected("n"), :free("d")], 2) fails :too_long(3)
+  expect printer.fit_pieces([:free("an"), :protected("d")], 2) fails :too_long(3)
+}
+
+test "an empty list of pieces is the empty text" {
+  expect device([]).fit_pieces([], 0) == fitted("", 0, 0)
+  expect device([]).fit_pieces([], -1) fails :too_long(0)
+}
+
+test "a protected character that isn't allowed can't be written, though it has a substitution" {
+  expect device([("é", "e", 1)])
+    .fit_pieces([:free("café "), :protected("René")], each(0, 9, 99)) fails :unwritable(Obstacle {
+      char: 'é',
+      position: 8,
+    })
 }

@@ -2,6 +2,7 @@
 // beats. It's in the order that its goal prefers, so that two can be merged in one pass.
 
 import ./alphabet { Alphabet }
+import ./passages { Passage }
 import ./plans { Change, Plan }
 import ./rules { Amount, Rule }
 
@@ -22,12 +23,12 @@ pub fn Cost.plus(self, other: Cost) -> Cost {
 pub spec fn cost_of(
   alphabet: Alphabet,
   rules: [Rule],
-  text: [Char],
+  text: Passage,
   start: Int,
   plan: Plan,
 ) -> Cost {
   Cost {
-    width: min(alphabet.width(plan.output(rules, text, start)), too_large),
+    width: min(alphabet.width(plan.output(rules, text.chars, start)), too_large),
     penalty: min(plan.penalty(rules), too_large),
   }
 }

@@ -9,7 +9,8 @@ spec fn knows_writable(
   expansions: Expansions,
   index: Size,
 ) -> Bool {
-  index < rules.size and expansions.has(index) == is_writable(alphabet, rules, rules[index].to)
+  index < rules.size
+    and expansions.has(index) == is_writable(alphabet, rules, rules[index].replacement())
 }
 
 proof fn settled_knows_writable(
@@ -25,9 +26,18 @@ proof fn settled_knows_writable(
   claim knows_writable(alphabet, rules, expansions, index)
 
   prove every plan: Plan {
-    if plan.writes(alphabet, rules, rules[index].to, 0) { expansions.has(index) }
+    if plan.writes(alphabet, rules, rules[index].replacement(), 0) { expansions.has(index) }
   } by {
-    settled_is_enough(alphabet, rules, :narrowest, expansions, reachable, rules[index].to, 0, plan)
+    settled_is_enough(
+      alphabet,
+      rules,
+      :narrowest,
+      expansions,
+      reachable,
+      rules[index].replacement(),
+      0,
+      plan,
+    )
   }
 }
 
@@ -35,12 +45,12 @@ proof fn settled_knows_writable(
 spec fn has_followed(
   alphabet: Alphabet,
   rules: [Rule],
-  text: [Char],
+  text: Passage,
   is_reached: [Bool],
   at: Int,
   index: Int,
 ) -> Bool {
-  if matches(rules, index, text, at) and is_writable(alphabet, rules, rules[index].to) {
+  if applies(rules, index, text, at) and is_writable(alphabet, rules, rules[index].replacement()) {
     is_reached.get(at + rules[index].from.size) == true
   } else {
     true
@@ -51,12 +61,12 @@ spec fn has_followed(
 spec fn has_stepped(
   alphabet: Alphabet,
   rules: [Rule],
-  text: [Char],
+  text: Passage,
   is_reached: [Bool],
   at: Int,
 ) -> Bool {
-  0 <= at < text.size
-    and (alphabet.width_of(text[at]) is none or is_reached.get(at + 1) == true)
+  0 <= at < text.chars.size
+    and (alphabet.width_of(text.chars[at]) is none or is_reached.get(at + 1) == true)
     and every index in 0..rules.size { has_followed(alphabet, rules, text, is_reached, at, index) }
 }
 
@@ -64,18 +74,18 @@ spec fn has_stepped(
 proof fn plan_reaches(
   alphabet: Alphabet,
   rules: [Rule],
-  text: [Char],
+  text: Passage,
   is_reached: [Bool],
   start: Int,
   end: Int,
   plan: Plan,
 ) {
-  require 0 <= start <= end <= text.size, is_reached.size == text.size + 1
-  require every at in 0..text.size {
+  require 0 <= start <= end <= text.chars.size, is_reached.size == text.chars.size + 1
+  require every at in 0..text.chars.size {
     if is_reached[at] { has_stepped(alphabet, rules, text, is_reached, at) }
   }
 
-  require is_reached[start], plan.writes(alphabet, rules, text[..end], start)
+  require is_reached[start], plan.writes(alphabet, rules, text.up_to(end), start)
   claim is_reached[end]
   decreases end - start
 
@@ -102,14 +112,14 @@ spec fn joined(first: Plan, second: Plan) -> Plan {
 proof fn joining(
   alphabet: Alphabet,
   rules: [Rule],
-  text: [Char],
+  text: Passage,
   start: Int,
   middle: Int,
   first: Plan,
   second: Plan,
 ) {
-  require 0 <= start <= middle <= text.size
-  require first.writes(alphabet, rules, text[..middle], start)
+  require 0 <= start <= middle <= text.chars.size
+  require first.writes(alphabet, rules, text.up_to(middle), start)
   require second.writes(alphabet, rules, text, middle)
   claim joined(first, second).writes(alphabet, rules, text, start)
   decreases middle - start
@@ -130,34 +140,42 @@ proof fn joining(
 }
 
 // If the text can be written up to a position, and from there on, it all can.
-proof fn extending(alphabet: Alphabet, rules: [Rule], text: [Char], at: Size, last: Plan) {
-  require at <= text.size, is_writable(alphabet, rules, text[..at])
+proof fn extending(alphabet: Alphabet, rules: [Rule], text: Passage, at: Size, last: Plan) {
+  require at <= text.chars.size, is_writable(alphabet, rules, text.up_to(at))
   require last.writes(alphabet, rules, text, at)
   claim is_writable(alphabet, rules, text)
 
   prove every first: Plan {
-    if first.writes(alphabet, rules, text[..at], 0) { is_writable(alphabet, rules, text) }
+    if first.writes(alphabet, rules, text.up_to(at), 0) { is_writable(alphabet, rules, text) }
   } by {
     joining(alphabet, rules, text, 0, at, first, last)
   }
 }
 
-proof fn extending_by_char(alphabet: Alphabet, rules: [Rule], text: [Char], at: Size) {
-  require at < text.size, is_writable(alphabet, rules, text[..at])
-  require alphabet.width_of(text[at]) is not none
-  claim is_writable(alphabet, rules, text[..at + 1])
+proof fn extending_by_char(alphabet: Alphabet, rules: [Rule], text: Passage, at: Size) {
+  require at < text.chars.size, is_writable(alphabet, rules, text.up_to(at))
+  require alphabet.width_of(text.chars[at]) is not none
+  claim is_writable(alphabet, rules, text.up_to(at + 1))
 
-  extending(alphabet, rules, text[..at + 1], at, :unchanged)
+  extending(alphabet, rules, text.up_to(at + 1), at, :unchanged)
 }
 
-proof fn extending_by_rule(alphabet: Alphabet, rules: [Rule], text: [Char], at: Size, index: Size) {
-  require matches(rules, index, text, at), is_writable(alphabet, rules, text[..at])
-  require is_writable(alphabet, rules, rules[index].to)
-  claim is_writable(alphabet, rules, text[..at + rules[index].from.size])
+proof fn extending_by_rule(
+  alphabet: Alphabet,
+  rules: [Rule],
+  text: Passage,
+  at: Size,
+  index: Size,
+) {
+  require applies(rules, index, text, at), is_writable(alphabet, rules, text.up_to(at))
+  require is_writable(alphabet, rules, rules[index].replacement())
+  claim is_writable(alphabet, rules, text.up_to(at + rules[index].from.size))
 
-  longer = text[..at + rules[index].from.size]
+  longer = text.up_to(at + rules[index].from.size)
   prove every inner: Plan {
-    if inner.writes(alphabet, rules, rules[index].to, 0) { is_writable(alphabet, rules, longer) }
+    if inner.writes(alphabet, rules, rules[index].replacement(), 0) {
+      is_writable(alphabet, rules, longer)
+    }
   } by {
     last = Plan.changed(Frozen.of(Change { at, rule: index, inner, rest: :unchanged }))
     extending(alphabet, rules, longer, at, last)

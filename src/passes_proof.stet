@@ -22,8 +22,8 @@ spec fn has_advanced(
 ) -> Bool {
   every index in reachable {
     index < rules.size and every plan: Plan {
-      cost = cost_of(alphabet, rules, rules[index].to, 0, plan)
-      if plan.writes(alphabet, rules, rules[index].to, 0) {
+      cost = cost_of(alphabet, rules, rules[index].replacement(), 0, plan)
+      if plan.writes(alphabet, rules, rules[index].replacement(), 0) {
         goal.is_met(known_for(expansions, index), cost)
           or count_meeting(goal, expansions, reachable, cost) >= passes
       }
@@ -43,7 +43,15 @@ spec fn is_one_pass_on(
   every index in reachable {
     index < rules.size
       and is_as_good(goal, known_for(later, index), known_for(earlier, index))
-      and is_complete(alphabet, rules, goal, earlier, rules[index].to, 0, known_for(later, index))
+      and is_complete(
+        alphabet,
+        rules,
+        goal,
+        earlier,
+        rules[index].replacement(),
+        0,
+        known_for(later, index),
+      )
   }
 }
 
@@ -87,7 +95,7 @@ proof fn finds_a_part(
   later: Expansions,
   reachable: [Size],
   passes: Int,
-  text: [Char],
+  text: Passage,
   start: Int,
   plan: Plan,
 ) {
@@ -102,9 +110,9 @@ proof fn finds_a_part(
     rule = rules[change.rule]
     end = change.at + rule.from.size
     whole = cost_of(alphabet, rules, text, start, plan)
-    inner = cost_of(alphabet, rules, rule.to, 0, change.inner)
+    inner = cost_of(alphabet, rules, rule.replacement(), 0, change.inner)
     rest = cost_of(alphabet, rules, text, end, change.rest)
-    prove change.inner.writes(alphabet, rules, rule.to, 0)
+    prove change.inner.writes(alphabet, rules, rule.replacement(), 0)
       and change.rest.writes(alphabet, rules, text, end)
     dearer_is_met_more(goal, later, reachable, inner, whole)
     dearer_is_met_more(goal, later, reachable, rest, whole)
@@ -121,7 +129,7 @@ proof fn finds_a_part(
         later,
         reachable,
         passes,
-        rule.to,
+        rule.replacement(),
         0,
         change.inner,
       )
@@ -145,18 +153,32 @@ proof fn a_pass_advances(
 
   prove every index in reachable {
     every plan: Plan {
-      if plan.writes(alphabet, rules, rules[index].to, 0) {
-        goal.is_met(known_for(later, index), cost_of(alphabet, rules, rules[index].to, 0, plan))
+      if plan.writes(alphabet, rules, rules[index].replacement(), 0) {
+        goal.is_met(
+          known_for(later, index),
+          cost_of(alphabet, rules, rules[index].replacement(), 0, plan),
+        )
           or count_meeting(
             goal,
             later,
             reachable,
-            cost_of(alphabet, rules, rules[index].to, 0, plan),
+            cost_of(alphabet, rules, rules[index].replacement(), 0, plan),
           ) > passes
       }
     }
   } by {
-    finds_a_part(alphabet, rules, goal, earlier, later, reachable, passes, rules[index].to, 0, plan)
+    finds_a_part(
+      alphabet,
+      rules,
+      goal,
+      earlier,
+      later,
+      reachable,
+      passes,
+      rules[index].replacement(),
+      0,
+      plan,
+    )
   }
 }
 
@@ -174,7 +196,7 @@ proof fn improving_is_early(
 ) {
   require has_advanced(alphabet, rules, goal, expansions, reachable, passes)
   require reachable.has(index), index < rules.size
-  require is_sound(alphabet, rules, goal, rules[index].to, 0, frontier)
+  require is_sound(alphabet, rules, goal, rules[index].replacement(), 0, frontier)
   require is_better(goal, frontier, known_for(expansions, index))
   claim passes < reachable.size
 }

@@ -1,7 +1,8 @@
 // A plan is one choice of substitutions for a text, from some position to its end.
 
 import ./alphabet { Alphabet }
-import ./rules { Rule, matches }
+import ./passages { Passage }
+import ./rules { Rule, applies, matches }
 
 // The search holds many plans that end alike, so they share their changes.
 pub type Plan = unchanged | changed(Frozen<Change>)
@@ -22,7 +23,7 @@ pub data Change {
   rest: Plan,
 }
 
-// The next three functions say what a plan means, and the package's claims rest on them.
+// The next four functions say what a plan means, and the package's claims rest on them.
 
 // Whether each change uses a listed rule where it matches, and they're in order and don't overlap.
 pub spec fn Plan.is_valid(self, rules: [Rule], text: [Char], start: Int) -> Bool {
@@ -32,6 +33,14 @@ pub spec fn Plan.is_valid(self, rules: [Rule], text: [Char], start: Int) -> Bool
   change.inner.is_valid(rules, rule.to, 0)
     and change.rest.is_valid(rules, text, change.at + rule.from.size)
     and (not change.leaves_nothing or change.inner.output(rules, rule.to, 0).size == 0)
+}
+
+// Whether each change is made where its rule may be used.
+pub spec fn Plan.is_permitted(self, rules: [Rule], text: Passage) -> Bool {
+  :changed(change) = self else return true
+  applies(rules, change.rule, text, change.at)
+    and change.inner.is_permitted(rules, rules[change.rule].replacement())
+    and change.rest.is_permitted(rules, text)
 }
 
 // What a valid plan makes of the text from `start` on.
@@ -54,12 +63,20 @@ pub spec fn Plan.penalty(self, rules: [Rule]) -> Int {
   rules[change.rule].penalty + change.inner.penalty(rules) + change.rest.penalty(rules)
 }
 
-// Whether the plan is valid, and leaves only characters that the device accepts.
-pub spec fn Plan.writes(self, alphabet: Alphabet, rules: [Rule], text: [Char], start: Int) -> Bool {
-  @is_valid(rules, text, start) and alphabet.allows(@output(rules, text, start))
+// Whether the plan is valid and permitted, and leaves only characters that the device accepts.
+pub spec fn Plan.writes(
+  self,
+  alphabet: Alphabet,
+  rules: [Rule],
+  text: Passage,
+  start: Int,
+) -> Bool {
+  @is_valid(rules, text.chars, start)
+    and @is_permitted(rules, text)
+    and alphabet.allows(@output(rules, text.chars, start))
 }
 
-pub spec fn is_writable(alphabet: Alphabet, rules: [Rule], text: [Char]) -> Bool {
+pub spec fn is_writable(alphabet: Alphabet, rules: [Rule], text: Passage) -> Bool {
   any plan: Plan { plan.writes(alphabet, rules, text, 0) }
 }
 

@@ -1,5 +1,7 @@
 // The user's substitutions, checked and indexed for the search.
 
+import ./passages { Passage }
+
 // Replacing `from` with `to` adds `penalty` to the damage. An empty `to` deletes it.
 pub data Substitution { from: Text, to: Text, penalty: Int }
 
@@ -29,6 +31,8 @@ pub type Amount = Int where it >= 0
 
 // A substitution that has been checked, and split into characters.
 pub data Rule { from: List<Char>, to: List<Char>, penalty: Amount } where from.size > 0
+
+pub fn Rule.replacement(self) -> Passage { Passage { chars: @to } }
 
 // A rule is known by its index in `rules`, which is its substitution's position in the user's list.
 pub type Rulebook {
@@ -63,11 +67,16 @@ pub spec fn matches(rules: [Rule], index: Int, text: [Char], at: Int) -> Bool {
     and text[at..at + rules[index].from.size] == rules[index].from
 }
 
+// Whether the rule matches at this position, and may be used there.
+pub spec fn applies(rules: [Rule], index: Int, text: Passage, at: Int) -> Bool {
+  matches(rules, index, text.chars, at) and text.is_free(at, at + rules[index].from.size)
+}
+
 // Whether the list has every rule that matches anywhere in the text.
-pub spec fn has_matches(indexes: [Size], rules: [Rule], text: [Char]) -> Bool {
-  every at in 0..text.size {
+pub spec fn has_matches(indexes: [Size], rules: [Rule], text: Passage) -> Bool {
+  every at in 0..text.chars.size {
     every index in 0..rules.size {
-      if matches(rules, index, text, at) { indexes.has(index) }
+      if applies(rules, index, text, at) { indexes.has(index) }
     }
   }
 }
@@ -75,7 +84,7 @@ pub spec fn has_matches(indexes: [Size], rules: [Rule], text: [Char]) -> Bool {
 // Whether the list has every rule that a chain can go on to, from one that's in it.
 pub spec fn is_closed(indexes: [Size], rules: [Rule]) -> Bool {
   every index in indexes {
-    index < rules.size and has_matches(indexes, rules, rules[index].to)
+    index < rules.size and has_matches(indexes, rules, rules[index].replacement())
   }
 }
 
@@ -83,7 +92,7 @@ pub spec fn is_closed(indexes: [Size], rules: [Rule]) -> Bool {
 pub spec fn is_listed_as_user(users: Map<Size, List<Size>>, rules: [Rule], user: Size) -> Bool {
   user < rules.size and every at in 0..rules[user].to.size {
     every index in 0..rules.size {
-      if matches(rules, index, rules[user].to, at) {
+      if applies(rules, index, rules[user].replacement(), at) {
         users.get(index) is some(listed) and listed.has(user)
       }
     }
@@ -118,21 +127,24 @@ pub fn Rulebook.new(substitutions: [Substitution]) -> Rulebook fails InvalidSubs
   Rulebook { rules, by_first_char, longest_step }
 }
 
-// Returns the rules whose `from` is in the text at this position, in the order they were listed.
-pub fn Rulebook.matches_at(self, text: [Char], at: Size) -> List<Size> {
-  require at < text.size
-  claim every index in result { matches(@rules, index, text, at) }
+// Returns the rules that apply at this position, in the order they were listed.
+pub fn Rulebook.matches_at(self, text: Passage, at: Size) -> List<Size> {
+  require at < text.chars.size
+  claim every index in result { applies(@rules, index, text, at) }
   claim every index in 0..@rules.size {
-    if matches(@rules, index, text, at) { result.has(index) }
+    if applies(@rules, index, text, at) { result.has(index) }
   }
 
-  candidates = @by_first_char.get(text[at]) else return []
-  candidates.filter(index => text[at..].starts_with(@rules[index].from))
+  candidates = @by_first_char.get(text.chars[at]) else return []
+  candidates.filter(index => {
+    from = @rules[index].from
+    text.chars[at..].starts_with(from) and text.is_free(at, at + from.size)
+  })
 }
 
 // Returns the rules that match in the text, then those that match in their replacements, and so on.
 // A search scans the replacements of no others.
-pub fn Rulebook.reachable_from(self, text: [Char]) -> List<Size> {
+pub fn Rulebook.reachable_from(self, text: Passage) -> List<Size> {
   claim has_matches(result, @rules, text) and is_closed(result, @rules)
 
   var found = Set<Size>(), done: Size = 0
@@ -141,11 +153,11 @@ pub fn Rulebook.reachable_from(self, text: [Char]) -> List<Size> {
     decreases @rules.size - done
     invariant every index in found.keys() { index < @rules.size }
     invariant every i in 0..done {
-      has_matches(found.keys(), @rules, @rules[found.keys()[i]].to)
+      has_matches(found.keys(), @rules, @rules[found.keys()[i]].replacement())
     }
 
     proof pigeonhole_in_range(found.keys(), index => index, 0, @rules.size)
-    @add_matches(@rules[found.key_at(done)].to, edit found)
+    @add_matches(@rules[found.key_at(done)].replacement(), edit found)
     done += 1
   }
 
@@ -168,7 +180,7 @@ pub fn Rulebook.users_among(self, indexes: [Size]) -> Map<Size, List<Size>> {
     }
 
     var used = Set<Size>()
-    @add_matches(@rules[user].to, edit used)
+    @add_matches(@rules[user].replacement(), edit used)
     for at, index in used.keys() {
       invariant every i in 0..done { is_listed_as_user(users, @rules, indexes[i]) }
       invariant every _, listed in users {
@@ -186,15 +198,15 @@ pub fn Rulebook.users_among(self, indexes: [Size]) -> Map<Size, List<Size>> {
   users
 }
 
-fn Rulebook.add_matches(self, text: [Char], edit found: Set<Size>) {
+fn Rulebook.add_matches(self, text: Passage, edit found: Set<Size>) {
   claim (old found).keys().is_prefix_of(found.keys())
   claim every index in found.keys() { (old found).has(index) or index < @rules.size }
   claim has_matches(found.keys(), @rules, text)
 
-  for at in 0..text.size {
+  for at in 0..text.chars.size {
     invariant every earlier in 0..at {
       every index in 0..@rules.size {
-        if matches(@rules, index, text, earlier) { found.has(index) }
+        if applies(@rules, index, text, earlier) { found.has(index) }
       }
     }
 

@@ -2,7 +2,8 @@ fn deletion(from: Str, penalty: Int = 1) -> Substitution { Substitution { from, 
 
 test "every rule that matches is found, in the order of the list" {
   book = Rulebook.new(["éa", "a", "é", "éab", "é"].map(from => deletion(from)))
-  text = "éaxé".char_list()
+  chars = "éaxé".char_list()
+  text = Passage { chars }
   expect book.matches_at(text, 0) == [0, 2, 4]
   expect book.matches_at(text, 1) == [1]
   expect book.matches_at(text, 2) == []
@@ -27,8 +28,8 @@ test "the first bad substitution is the one that's reported" {
 test "the reachable rules are those on a chain from the text, even one that's a cycle" {
   pairs = [("c", "a"), ("x", "a"), ("b", "cc"), ("a", "b")]
   book = Rulebook.new(pairs.map(((from, to)) => Substitution { from, to, penalty: 0 }))
-  expect book.reachable_from("-a-".char_list()) == [3, 2, 0]
-  expect book.reachable_from("--".char_list()) == []
+  expect book.reachable_from(Passage { chars: "-a-".char_list() }) == [3, 2, 0]
+  expect book.reachable_from(Passage { chars: "--".char_list() }) == []
 }
 
 test "a rule's users are those in whose replacement it matches" {

@@ -8,8 +8,9 @@ part obstacle_proof, passes_proof, search_proof
 
 import ./alphabet { Alphabet }
 import ./frontiers { Candidate, Cost, Goal, Replacement, Step, cost_of, is_as_good, merge }
+import ./passages { Passage }
 import ./plans { Change, Plan, is_writable }
-import ./rules { Rule, Rulebook, has_matches, is_closed, is_listed_as_user, matches }
+import ./rules { Rule, Rulebook, applies, has_matches, is_closed, is_listed_as_user }
 
 // The frontier of each rule's replacement. A rule is absent until there's a way to write that.
 type Expansions = Map<Size, List<Candidate>>
@@ -19,7 +20,7 @@ pub spec fn is_sound(
   alphabet: Alphabet,
   rules: [Rule],
   goal: Goal,
-  text: [Char],
+  text: Passage,
   start: Int,
   frontier: [Candidate],
 ) -> Bool {
@@ -31,7 +32,7 @@ pub spec fn is_sound(
 }
 
 // Returns the plans that the goal keeps, of all those that write the text in the alphabet.
-pub fn search(alphabet: Alphabet, book: Rulebook, goal: Goal, text: [Char]) -> List<Candidate> {
+pub fn search(alphabet: Alphabet, book: Rulebook, goal: Goal, text: Passage) -> List<Candidate> {
   claim is_sound(alphabet, book.rules, goal, text, 0, result)
   claim every plan: Plan {
     if plan.writes(alphabet, book.rules, text, 0) {
@@ -130,7 +131,7 @@ fn expand(alphabet: Alphabet, book: Rulebook, goal: Goal, reachable: [Size]) -> 
         goal,
         earlier,
         expansions,
-        book.rules[index].to,
+        book.rules[index].replacement(),
         known_for(expansions, index),
       )
     }
@@ -176,7 +177,7 @@ fn improvements(
       is_caught_up(alphabet, book.rules, goal, expansions, improved, other)
     }
 
-    found = scan(alphabet, book, goal, expansions, book.rules[index].to)
+    found = scan(alphabet, book, goal, expansions, book.rules[index].replacement())
     if found.all(candidate => is_known(goal, expansions, index, candidate.cost)) {
       prove every each in found { goal.is_met(known_for(expansions, index), each.cost) }
       continue
@@ -205,24 +206,24 @@ fn scan(
   book: Rulebook,
   goal: Goal,
   expansions: Expansions,
-  text: [Char],
+  text: Passage,
 ) -> List<Candidate> {
   proved require are_sound(alphabet, book.rules, goal, expansions)
   claim is_sound(alphabet, book.rules, goal, text, 0, result)
   claim is_complete(alphabet, book.rules, goal, expansions, text, 0, result)
 
-  var suffixes = List.filled(text.size + 1, List<Candidate>())
-  suffixes[text.size] = [Candidate { cost: Cost { width: 0, penalty: 0 }, plan: :unchanged }]
-  for at in reverse 0..text.size {
+  var suffixes = List.filled(text.chars.size + 1, List<Candidate>())
+  suffixes[text.chars.size] = [Candidate { cost: Cost { width: 0, penalty: 0 }, plan: :unchanged }]
+  for at in reverse 0..text.chars.size {
     // The frontiers that one step can reach miss nothing. Those after them have been dropped.
-    invariant every start in at..min(at + book.longest_step, text.size + 1) {
+    invariant every start in at..min(at + book.longest_step, text.chars.size + 1) {
       is_complete(alphabet, book.rules, goal, expansions, text, start, suffixes[start])
     }
 
     suffixes[at] = frontier_at(alphabet, book, goal, expansions, text, at, suffixes)
 
     // No earlier step reaches this far. Keeping it would take memory for the text's size squared.
-    if book.longest_step <= text.size - at { suffixes[at + book.longest_step] = [] }
+    if book.longest_step <= text.chars.size - at { suffixes[at + book.longest_step] = [] }
   }
 
   suffixes.swap_remove(0)
@@ -234,17 +235,17 @@ fn frontier_at(
   book: Rulebook,
   goal: Goal,
   expansions: Expansions,
-  text: [Char],
+  text: Passage,
   at: Size,
   suffixes: [List<Candidate>],
 ) -> List<Candidate> {
-  proved require at < text.size and suffixes.size == text.size + 1
+  proved require at < text.chars.size and suffixes.size == text.chars.size + 1
   proved require are_sound(alphabet, book.rules, goal, expansions)
-  proved require every start in 0..=text.size {
+  proved require every start in 0..=text.chars.size {
     is_sound(alphabet, book.rules, goal, text, start, suffixes[start])
   }
 
-  proved require every start in at + 1..min(at + 1 + book.longest_step, text.size + 1) {
+  proved require every start in at + 1..min(at + 1 + book.longest_step, text.chars.size + 1) {
     is_complete(alphabet, book.rules, goal, expansions, text, start, suffixes[start])
   }
 
@@ -252,7 +253,7 @@ fn frontier_at(
   claim is_complete(alphabet, book.rules, goal, expansions, text, at, result)
 
   var frontier = List<Candidate>()
-  if alphabet.width_of(text[at]) is some(width) {
+  if alphabet.width_of(text.chars[at]) is some(width) {
     prove every rest in suffixes[at + 1] {
       rest.plan.writes(alphabet, book.rules, text, at)
         and cost_of(alphabet, book.rules, text, at, rest.plan)
@@ -311,10 +312,12 @@ fn frontier_at(
 }
 
 // For a text that no plan can write, returns the furthest position that a plan can get to.
-pub fn obstacle(alphabet: Alphabet, book: Rulebook, text: [Char]) -> Size {
+pub fn obstacle(alphabet: Alphabet, book: Rulebook, text: Passage) -> Size {
   proved require not is_writable(alphabet, book.rules, text)
-  claim result < text.size and is_writable(alphabet, book.rules, text[..result])
-  claim every end in result + 1..=text.size { not is_writable(alphabet, book.rules, text[..end]) }
+  claim result < text.chars.size and is_writable(alphabet, book.rules, text.up_to(result))
+  claim every end in result + 1..=text.chars.size {
+    not is_writable(alphabet, book.rules, text.up_to(end))
+  }
 
   reachable = book.reachable_from(text)
   expansions = expand(alphabet, book, :narrowest, reachable)
@@ -322,14 +325,14 @@ pub fn obstacle(alphabet: Alphabet, book: Rulebook, text: [Char]) -> Size {
     settled_knows_writable(alphabet, book.rules, expansions, reachable, index)
   }
 
-  prove Plan.unchanged.writes(alphabet, book.rules, text[..0], 0)
-  var is_reached = List.filled(text.size + 1, false), furthest: Size = 0
+  prove Plan.unchanged.writes(alphabet, book.rules, text.up_to(0), 0)
+  var is_reached = List.filled(text.chars.size + 1, false), furthest: Size = 0
   is_reached[0] = true
-  for at, char in text {
-    invariant is_reached.size == text.size + 1 and is_reached[0]
+  for at, char in text.chars {
+    invariant is_reached.size == text.chars.size + 1 and is_reached[0]
     invariant every i in furthest + 1..at { not is_reached[i] }
-    invariant every end in 0..=text.size {
-      if is_reached[end] { is_writable(alphabet, book.rules, text[..end]) }
+    invariant every end in 0..=text.chars.size {
+      if is_reached[end] { is_writable(alphabet, book.rules, text.up_to(end)) }
     }
 
     if not is_reached[at] { continue }
@@ -342,8 +345,8 @@ pub fn obstacle(alphabet: Alphabet, book: Rulebook, text: [Char]) -> Size {
     found = book.matches_at(text, at)
     for done, index in found {
       invariant alphabet.width_of(char) is none or is_reached[at + 1]
-      invariant every end in 0..=text.size {
-        if is_reached[end] { is_writable(alphabet, book.rules, text[..end]) }
+      invariant every end in 0..=text.chars.size {
+        if is_reached[end] { is_writable(alphabet, book.rules, text.up_to(end)) }
       }
 
       invariant every i in 0..at {
@@ -362,9 +365,9 @@ pub fn obstacle(alphabet: Alphabet, book: Rulebook, text: [Char]) -> Size {
     }
   }
 
-  prove every end in 0..=text.size {
+  prove every end in 0..=text.chars.size {
     every plan: Plan {
-      if plan.writes(alphabet, book.rules, text[..end], 0) { is_reached[end] }
+      if plan.writes(alphabet, book.rules, text.up_to(end), 0) { is_reached[end] }
     }
   } by {
     plan_reaches(alphabet, book.rules, text, is_reached, 0, end, plan)

@@ -6,7 +6,7 @@ fn versions(goal: Goal, text: Str, rows: [(Str, Str, Int)]) -> List<(Text, Int, 
   alphabet = Alphabet.new("abEUR", wide: "€")
   book = Rulebook.new(rows.map(((from, to, penalty)) => Substitution { from, to, penalty }))
   chars = text.char_list()
-  search(alphabet, book, goal, chars).map(found => {
+  search(alphabet, book, goal, Passage { chars }).map(found => {
     written = Text.from_chars(plans.apply(book.rules, chars, found.plan))
     (written, Int(found.cost.width), Int(found.cost.penalty))
   })

@@ -6,7 +6,7 @@ spec fn are_sound(alphabet: Alphabet, rules: [Rule], goal: Goal, expansions: Exp
   every index, frontier in expansions {
     index < rules.size
       and frontier.size > 0
-      and is_sound(alphabet, rules, goal, rules[index].to, 0, frontier)
+      and is_sound(alphabet, rules, goal, rules[index].replacement(), 0, frontier)
   }
 }
 
@@ -25,7 +25,7 @@ spec fn needs_only(
 ) -> Bool {
   :changed(change) = plan else return true
   if change.rule >= rules.size { return false }
-  inner = cost_of(alphabet, rules, rules[change.rule].to, 0, change.inner)
+  inner = cost_of(alphabet, rules, rules[change.rule].replacement(), 0, change.inner)
   goal.is_met(known_for(expansions, change.rule), inner)
     and needs_only(alphabet, rules, goal, expansions, change.rest)
 }
@@ -36,7 +36,7 @@ spec fn is_complete(
   rules: [Rule],
   goal: Goal,
   expansions: Expansions,
-  text: [Char],
+  text: Passage,
   start: Int,
   frontier: [Candidate],
 ) -> Bool {
@@ -62,7 +62,7 @@ spec fn is_settled(
       rules,
       goal,
       expansions,
-      rules[index].to,
+      rules[index].replacement(),
       0,
       known_for(expansions, index),
     )
@@ -79,7 +79,7 @@ spec fn is_caught_up(
 ) -> Bool {
   frontier = known_for(if improved.has(index) { improved } else { expansions }, index)
   index < rules.size
-    and is_complete(alphabet, rules, goal, expansions, rules[index].to, 0, frontier)
+    and is_complete(alphabet, rules, goal, expansions, rules[index].replacement(), 0, frontier)
 }
 
 // Whether the frontier is as good as a step with this cost, followed by any of `rests`.
@@ -122,24 +122,26 @@ spec fn has_tried_rule(
 spec fn changes_at(plan: Plan, at: Int) -> Bool { plan is :changed(change) and change.at == at }
 
 // A plan that keeps the character at `at` is a plan for the text after it.
-proof fn keeping(alphabet: Alphabet, rules: [Rule], text: [Char], at: Int, plan: Plan) {
-  require 0 <= at < text.size
+proof fn keeping(alphabet: Alphabet, rules: [Rule], text: Passage, at: Int, plan: Plan) {
+  require 0 <= at < text.chars.size
   claim (plan.writes(alphabet, rules, text, at) and not changes_at(plan, at))
-    == (plan.writes(alphabet, rules, text, at + 1) and alphabet.width_of(text[at]) is not none)
-  claim if plan.is_valid(rules, text, at + 1) and alphabet.width_of(text[at]) is some(width) {
+    == (plan.writes(alphabet, rules, text, at + 1)
+      and alphabet.width_of(text.chars[at]) is not none)
+  claim if plan.is_valid(rules, text.chars, at + 1)
+      and alphabet.width_of(text.chars[at]) is some(width) {
     cost_of(alphabet, rules, text, at, plan)
       == Cost { width, penalty: 0 }.plus(cost_of(alphabet, rules, text, at + 1, plan))
   }
 }
 
 // A plan that uses a rule at `at` is a plan for its replacement, and one for the text after it.
-proof fn replacing(alphabet: Alphabet, rules: [Rule], text: [Char], at: Int, plan: Plan) {
-  claim if plan is :changed(change) and change.at == at and matches(rules, change.rule, text, at) {
+proof fn replacing(alphabet: Alphabet, rules: [Rule], text: Passage, at: Int, plan: Plan) {
+  claim if plan is :changed(change) and change.at == at and applies(rules, change.rule, text, at) {
     rule = rules[change.rule]
     end = at + rule.from.size
-    inner = cost_of(alphabet, rules, rule.to, 0, change.inner)
+    inner = cost_of(alphabet, rules, rule.replacement(), 0, change.inner)
     plan.writes(alphabet, rules, text, at)
-        == (change.inner.writes(alphabet, rules, rule.to, 0)
+        == (change.inner.writes(alphabet, rules, rule.replacement(), 0)
           and change.rest.writes(alphabet, rules, text, end)
           and (not change.leaves_nothing or inner.width == 0))
       and cost_of(alphabet, rules, text, at, plan)
@@ -167,20 +169,20 @@ proof fn some_step_begins(
   book: Rulebook,
   goal: Goal,
   expansions: Expansions,
-  text: [Char],
+  text: Passage,
   at: Size,
   suffixes: [List<Candidate>],
   frontier: [Candidate],
   plan: Plan,
 ) {
-  require at < text.size, suffixes.size == text.size + 1
-  require every start in at + 1..min(at + 1 + book.longest_step, text.size + 1) {
+  require at < text.chars.size, suffixes.size == text.chars.size + 1
+  require every start in at + 1..min(at + 1 + book.longest_step, text.chars.size + 1) {
     is_complete(alphabet, book.rules, goal, expansions, text, start, suffixes[start])
   }
 
-  require has_tried_keeping(alphabet, goal, text[at], suffixes[at + 1], frontier)
+  require has_tried_keeping(alphabet, goal, text.chars[at], suffixes[at + 1], frontier)
   require every index in 0..book.rules.size {
-    if matches(book.rules, index, text, at) {
+    if applies(book.rules, index, text, at) {
       has_tried_rule(book.rules, goal, expansions, at, suffixes, index, frontier)
     }
   }
@@ -214,7 +216,7 @@ proof fn settled_is_enough(
   goal: Goal,
   expansions: Expansions,
   reachable: [Size],
-  text: [Char],
+  text: Passage,
   start: Int,
   plan: Plan,
 ) {
@@ -226,16 +228,25 @@ proof fn settled_is_enough(
   if plan is :changed(change) {
     rule = rules[change.rule]
     end = change.at + rule.from.size
-    settled_is_enough(alphabet, rules, goal, expansions, reachable, rule.to, 0, change.inner)
+    settled_is_enough(
+      alphabet,
+      rules,
+      goal,
+      expansions,
+      reachable,
+      rule.replacement(),
+      0,
+      change.inner,
+    )
     settled_is_enough(alphabet, rules, goal, expansions, reachable, text, end, change.rest)
   }
 }
 
 // Whether the two agree on every rule that matches in the text.
-spec fn agree_on(rules: [Rule], earlier: Expansions, later: Expansions, text: [Char]) -> Bool {
-  every at in 0..text.size {
+spec fn agree_on(rules: [Rule], earlier: Expansions, later: Expansions, text: Passage) -> Bool {
+  every at in 0..text.chars.size {
     every index in 0..rules.size {
-      if matches(rules, index, text, at) {
+      if applies(rules, index, text, at) {
         identical(known_for(earlier, index), known_for(later, index))
       }
     }
@@ -249,7 +260,7 @@ proof fn stays_complete(
   goal: Goal,
   earlier: Expansions,
   later: Expansions,
-  text: [Char],
+  text: Passage,
   frontier: [Candidate],
 ) {
   require agree_on(rules, earlier, later, text)
@@ -257,11 +268,11 @@ proof fn stays_complete(
   claim is_complete(alphabet, rules, goal, later, text, 0, frontier)
 
   prove every plan: Plan {
-    if plan.is_valid(rules, text, 0) and needs_only(alphabet, rules, goal, later, plan) {
+    if plan.is_permitted(rules, text) and needs_only(alphabet, rules, goal, later, plan) {
       needs_only(alphabet, rules, goal, earlier, plan)
     }
   } by {
-    needed_earlier(alphabet, rules, goal, earlier, later, text, 0, plan)
+    needed_earlier(alphabet, rules, goal, earlier, later, text, plan)
   }
 }
 
@@ -271,16 +282,14 @@ proof fn needed_earlier(
   goal: Goal,
   earlier: Expansions,
   later: Expansions,
-  text: [Char],
-  start: Int,
+  text: Passage,
   plan: Plan,
 ) {
   require agree_on(rules, earlier, later, text)
-  require plan.is_valid(rules, text, start), needs_only(alphabet, rules, goal, later, plan)
+  require plan.is_permitted(rules, text), needs_only(alphabet, rules, goal, later, plan)
   claim needs_only(alphabet, rules, goal, earlier, plan)
 
   if plan is :changed(change) {
-    end = change.at + rules[change.rule].from.size
-    needed_earlier(alphabet, rules, goal, earlier, later, text, end, change.rest)
+    needed_earlier(alphabet, rules, goal, earlier, later, text, change.rest)
   }
 }
