@@ -12,6 +12,7 @@ import ./src/search { obstacle, search }
 
 pub type Alphabet = alphabets.Alphabet
 pub type Substitution = rules.Substitution
+pub type Scoped = rules.Scoped
 pub type Piece = passages.Piece
 pub type InvalidSubstitution = rules.InvalidSubstitution
 
@@ -55,10 +56,36 @@ pub fn Fitter.new(take alphabet: Alphabet, substitutions: [Substitution]) -> Fit
       and every index, rule in result.book.rules { rule.is_for(substitutions[index]) }
   }
 
+  claim if succeeds {
+    every rule in result.book.rules { not rule.is_whole_word }
+  }
+
   claim never panics
   claim terminates
 
   Fitter { alphabet, book: Rulebook.new(substitutions) }
+}
+
+// Like `Fitter.new`, for a list in which some substitutions apply only to whole words.
+pub fn Fitter.with_scopes(take alphabet: Alphabet, listed: [Scoped]) -> Fitter
+    fails InvalidSubstitution {
+  spec given = listed.map(each => each.substitution())
+
+  claim fails == given.any(each => each.from.is_empty() or each.penalty < 0)
+  claim if fails problem { problem.is_first_in(given) }
+  claim if succeeds { identical(result.alphabet, old alphabet) }
+  claim if succeeds {
+    result.book.rules.size == listed.size and every index, rule in result.book.rules {
+      rule.is_for(given[index]) and rule.is_whole_word == (listed[index] is :whole_word(_))
+    }
+  }
+
+  claim never panics
+  claim terminates
+
+  substitutions = listed.map(each => each.substitution())
+  whole_words = listed.map(each => each is :whole_word(_))
+  Fitter { alphabet, book: Rulebook.new(substitutions, whole_words) }
 }
 
 // Returns the version of the text with the least total penalty, of those that use only the alphabet

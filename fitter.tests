@@ -5,6 +5,16 @@ fn device(rows: [(Str, Str, Int)], wide: Str = "") -> Fitter {
   Fitter.new(Alphabet.new(letters, wide), substitutions)
 }
 
+fn anywhere(from: Str, to: Str, penalty: Int) -> Scoped {
+  :anywhere(Substitution { from, to, penalty })
+}
+
+fn word(from: Str, to: Str, penalty: Int) -> Scoped {
+  :whole_word(Substitution { from, to, penalty })
+}
+
+fn scoped(listed: [Scoped]) -> Fitter { Fitter.with_scopes(Alphabet.new(letters), listed) }
+
 fn fitted(text: Str, width: Int, penalty: Int) -> Fitted { Fitted { text, width, penalty } }
 
 test "a tighter budget costs more, until nothing fits" {
@@ -146,4 +156,90 @@ test "a protected character that isn't allowed can't be written, though it has a
       char: 'é',
       position: 8,
     })
+}
+
+test "a whole-word substitution leaves names alone" {
+  printer = scoped([word("and", "+", 2)])
+  expect printer.fit("Sandra and Roland", 17) == fitted("Sandra and Roland", 17, 0)
+  expect printer.fit("Sandra and Roland", 15) == fitted("Sandra + Roland", 15, 2)
+  expect printer.fit("Sandra and Roland", 14) fails :too_long(15)
+
+  ordinary = each(device([("and", "+", 2)]), scoped([anywhere("and", "+", 2)]))
+  expect ordinary.fit("Sandra and Roland", 15) == fitted("Sandra and Rol+", 15, 2)
+}
+
+test "letters, marks and digits are word characters, whether or not the device allows them" {
+  printer = scoped([
+    word("and", "+", 2),
+    anywhere("é", "e", 1),
+    anywhere("\u{301}", "", 1),
+    anywhere("_", " ", 1),
+  ])
+  text = "andé and\u{301} and2 and_and"
+  expect printer.fit(text, 17) == fitted("ande and and2 + +", 17, 7)
+  expect printer.fit(text, 16) fails :too_long(17)
+}
+
+test "the test for a whole word is the same whatever the match holds" {
+  printer = scoped([word("&", "+", 1)])
+  expect printer.fit("A & B", 9) == fitted("A + B", 5, 1)
+  expect printer.fit("AT&T", 9) fails :unwritable(Obstacle { char: '&', position: 2 })
+}
+
+test "dropping a space neither makes nor spoils a whole word" {
+  printer = scoped([word("and", "+", 2), anywhere(" ", "", 5)])
+  expect printer.fit("up and go", 6) == fitted("up +go", 6, 7)
+  expect printer.fit("up and go", 5) == fitted("up+go", 5, 12)
+  expect printer.fit("a nd", 2) fails :too_long(3)
+}
+
+test "a replacement has the neighbours of the text that it replaced" {
+  printer = scoped([anywhere("€", "EUR", 1), word("EUR", "E", 3)])
+  expect printer.fit("5€ or 6 €", 13) == fitted("5EUR or 6 EUR", 13, 2)
+  expect printer.fit("5€ or 6 €", 11) == fitted("5EUR or 6 E", 11, 5)
+  expect printer.fit("5€ or 6 €", 10) fails :too_long(11)
+}
+
+test "neighbours pass down a chain, but only at the ends of each replacement" {
+  printer = scoped([anywhere("①", "②", 0), anywhere("②", "ab ab ab", 0), word("ab", "+", 0)])
+  expect printer.fit("①", 99) == fitted("+ + +", 5, 0)
+  expect printer.fit("x①", 99) == fitted("xab + +", 7, 0)
+  expect printer.fit("①x", 99) == fitted("+ + abx", 7, 0)
+}
+
+test "a replacement can make a whole word of the character that it replaced" {
+  printer = scoped([anywhere("é", " é ", 1), word("é", "e", 1)])
+  expect printer.fit("cafés", each(7, 8, Int.max_value())) == fitted("caf e s", 7, 2)
+  expect printer.fit("cafés", 6) fails :too_long(7)
+}
+
+test "a protected character is a neighbour like any other" {
+  printer = scoped([word("and", "+", 2)])
+  pieces: List<Piece> = [
+    :free("a"),
+    :protected(""),
+    :free("nd "),
+    :protected("and"),
+    :free(" and"),
+    :protected("7"),
+  ]
+  expect printer.fit_pieces(pieces, 12) == fitted("and and and7", 12, 0)
+  expect printer.fit_pieces(pieces, 10) == fitted("+ and and7", 10, 2)
+  expect printer.fit_pieces(pieces, 9) fails :too_long(10)
+}
+
+test "each start of unwritable text is judged with its neighbours in the whole text" {
+  expect scoped([word("é", "e", 1)]).fit("é éa", each(0, 99)) fails :unwritable(Obstacle {
+    char: 'é',
+    position: 2,
+  })
+}
+
+test "a bad substitution is named by its place in the list, whatever its scope" {
+  alphabet = Alphabet.new(letters)
+  expect Fitter.with_scopes(alphabet, [anywhere("a", "", 1), word("", "a", 1)]) fails :empty_from(1)
+  expect Fitter.with_scopes(alphabet, [
+    word("a", "", 1),
+    anywhere("a", "", -1),
+  ]) fails :negative_penalty(1)
 }

@@ -2,31 +2,31 @@
 
 part of search
 
-// Whether the rule has an expansion exactly if its replacement can be written.
+// Whether the use has an expansion exactly if its replacement can be written.
 spec fn knows_writable(
   alphabet: Alphabet,
   rules: [Rule],
   expansions: Expansions,
-  index: Size,
+  use: Use,
 ) -> Bool {
-  index < rules.size
-    and expansions.has(index) == is_writable(alphabet, rules, rules[index].replacement())
+  use.rule < rules.size
+    and expansions.has(use) == is_writable(alphabet, rules, use.replacement(rules))
 }
 
 proof fn settled_knows_writable(
   alphabet: Alphabet,
   rules: [Rule],
   expansions: Expansions,
-  reachable: [Size],
-  index: Size,
+  reachable: [Use],
+  use: Use,
 ) {
-  require is_closed(reachable, rules), reachable.has(index)
+  require is_closed(reachable, rules), reachable.has(use)
   require are_sound(alphabet, rules, :narrowest, expansions)
   require every each in reachable { is_settled(alphabet, rules, :narrowest, expansions, each) }
-  claim knows_writable(alphabet, rules, expansions, index)
+  claim knows_writable(alphabet, rules, expansions, use)
 
   prove every plan: Plan {
-    if plan.writes(alphabet, rules, rules[index].replacement(), 0) { expansions.has(index) }
+    if plan.writes(alphabet, rules, use.replacement(rules), 0) { expansions.has(use) }
   } by {
     settled_is_enough(
       alphabet,
@@ -34,7 +34,7 @@ proof fn settled_knows_writable(
       :narrowest,
       expansions,
       reachable,
-      rules[index].replacement(),
+      use.replacement(rules),
       0,
       plan,
     )
@@ -48,9 +48,10 @@ spec fn has_followed(
   text: Passage,
   is_reached: [Bool],
   at: Int,
-  index: Int,
+  index: Size,
 ) -> Bool {
-  if applies(rules, index, text, at) and is_writable(alphabet, rules, rules[index].replacement()) {
+  if applies(rules, index, text, at)
+      and is_writable(alphabet, rules, use_at(rules, index, text, at).replacement(rules)) {
     is_reached.get(at + rules[index].from.size) == true
   } else {
     true
@@ -168,12 +169,12 @@ proof fn extending_by_rule(
   index: Size,
 ) {
   require applies(rules, index, text, at), is_writable(alphabet, rules, text.up_to(at))
-  require is_writable(alphabet, rules, rules[index].replacement())
+  require is_writable(alphabet, rules, use_at(rules, index, text, at).replacement(rules))
   claim is_writable(alphabet, rules, text.up_to(at + rules[index].from.size))
 
   longer = text.up_to(at + rules[index].from.size)
   prove every inner: Plan {
-    if inner.writes(alphabet, rules, rules[index].replacement(), 0) {
+    if inner.writes(alphabet, rules, use_at(rules, index, text, at).replacement(rules), 0) {
       is_writable(alphabet, rules, longer)
     }
   } by {

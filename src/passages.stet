@@ -1,5 +1,7 @@
 // A text as the search sees it: its characters, and where substitutions may apply to them.
 
+import unicode
+
 // Part of a text. No substitution touches a protected one.
 pub type Piece = free(Text) | protected(Text)
 
@@ -9,12 +11,39 @@ pub fn Piece.text(self) -> Str {
   }
 }
 
+// Whether it's a letter, a mark or a decimal digit.
+pub fn is_word_char(char: Char) -> Bool {
+  unicode.is_letter(char)
+    or unicode.is_digit(char)
+    or unicode.category(char) is :nonspacing_mark | :spacing_mark | :enclosing_mark
+}
+
+// Whether some characters have a word character as their neighbour, on each side.
+pub data Edges { word_before: Bool = false, word_after: Bool = false }
+
+pub fn Edges.touch_a_word(self) -> Bool { @word_before or @word_after }
+
 // The user's text, or a rule's replacement.
 pub data Passage {
   chars: [Char],
 
   // A flag for each character. Those past its end are free, so plain text needs none.
   protected: [Bool] = [],
+
+  // A replacement has the neighbours of the text that it replaced.
+  edges: Edges = Edges {},
+}
+
+// Returns the neighbours of the characters in this range.
+pub fn Passage.edges_of(self, start: Size, end: Size) -> Edges {
+  Edges {
+    word_before: if @chars.get(start - 1) is some(char) {
+      is_word_char(char)
+    } else {
+      @edges.word_before
+    },
+    word_after: if @chars.get(end) is some(char) { is_word_char(char) } else { @edges.word_after },
+  }
 }
 
 // Whether none of the characters in this range is protected.
@@ -29,7 +58,7 @@ pub fn Passage.is_free(self, start: Size, end: Size) -> Bool {
 // The characters before `end`, as they stand in the whole passage.
 pub spec fn Passage.up_to(self, end: Int) -> Passage {
   if not (0 <= end <= @chars.size) { return self }
-  Passage { chars: @chars[..end], protected: @protected }
+  Passage { chars: @chars[..end], protected: @protected, edges: @edges_of(0, end) }
 }
 
 // Returns the characters of all the pieces, and whether each is protected.

@@ -1,30 +1,30 @@
-// Proves that `expand` needs at most one pass for each rule, and one more that finds nothing.
+// Proves that `expand` needs at most one pass for each use, and one more that finds nothing.
 //
-// After n passes, if a rule's frontier still misses a plan, then n other rules already have plans
+// After n passes, if a use's frontier still misses a plan, then n other uses already have plans
 // that are as good: a part of a plan costs no more than the whole, and each pass finds one more of
-// its parts. So once n is the number of rules, nothing is missed.
+// its parts. So once n is the number of uses, nothing is missed.
 
 part of search
 
-// The number of rules whose frontiers are as good as this cost.
-spec fn count_meeting(goal: Goal, expansions: Expansions, reachable: [Size], cost: Cost) -> Int {
-  reachable.count(index => goal.is_met(known_for(expansions, index), cost))
+// The number of uses whose frontiers are as good as this cost.
+spec fn count_meeting(goal: Goal, expansions: Expansions, reachable: [Use], cost: Cost) -> Int {
+  reachable.count(use => goal.is_met(known_for(expansions, use), cost))
 }
 
-// Whether each plan that a rule's frontier misses is matched by at least this many rules.
+// Whether each plan that a use's frontier misses is matched by at least this many uses.
 spec fn has_advanced(
   alphabet: Alphabet,
   rules: [Rule],
   goal: Goal,
   expansions: Expansions,
-  reachable: [Size],
+  reachable: [Use],
   passes: Int,
 ) -> Bool {
-  every index in reachable {
-    index < rules.size and every plan: Plan {
-      cost = cost_of(alphabet, rules, rules[index].replacement(), 0, plan)
-      if plan.writes(alphabet, rules, rules[index].replacement(), 0) {
-        goal.is_met(known_for(expansions, index), cost)
+  every use in reachable {
+    use.rule < rules.size and every plan: Plan {
+      cost = cost_of(alphabet, rules, use.replacement(rules), 0, plan)
+      if plan.writes(alphabet, rules, use.replacement(rules), 0) {
+        goal.is_met(known_for(expansions, use), cost)
           or count_meeting(goal, expansions, reachable, cost) >= passes
       }
     }
@@ -38,19 +38,19 @@ spec fn is_one_pass_on(
   goal: Goal,
   earlier: Expansions,
   later: Expansions,
-  reachable: [Size],
+  reachable: [Use],
 ) -> Bool {
-  every index in reachable {
-    index < rules.size
-      and is_as_good(goal, known_for(later, index), known_for(earlier, index))
+  every use in reachable {
+    use.rule < rules.size
+      and is_as_good(goal, known_for(later, use), known_for(earlier, use))
       and is_complete(
         alphabet,
         rules,
         goal,
         earlier,
-        rules[index].replacement(),
+        use.replacement(rules),
         0,
-        known_for(later, index),
+        known_for(later, use),
       )
   }
 }
@@ -58,7 +58,7 @@ spec fn is_one_pass_on(
 proof fn dearer_is_met_more(
   goal: Goal,
   expansions: Expansions,
-  reachable: [Size],
+  reachable: [Use],
   cheaper: Cost,
   dearer: Cost,
 ) {
@@ -71,12 +71,12 @@ proof fn later_meets_more(
   goal: Goal,
   earlier: Expansions,
   later: Expansions,
-  reachable: [Size],
+  reachable: [Use],
   cost: Cost,
-  gainer: Size,
+  gainer: Use,
 ) {
-  require every index in reachable {
-    is_as_good(goal, known_for(later, index), known_for(earlier, index))
+  require every use in reachable {
+    is_as_good(goal, known_for(later, use), known_for(earlier, use))
   }
 
   require reachable.has(gainer)
@@ -93,7 +93,7 @@ proof fn finds_a_part(
   goal: Goal,
   earlier: Expansions,
   later: Expansions,
-  reachable: [Size],
+  reachable: [Use],
   passes: Int,
   text: Passage,
   start: Int,
@@ -103,23 +103,24 @@ proof fn finds_a_part(
   require has_advanced(alphabet, rules, goal, earlier, reachable, passes)
   require is_one_pass_on(alphabet, rules, goal, earlier, later, reachable)
   require plan.writes(alphabet, rules, text, start)
-  claim needs_only(alphabet, rules, goal, earlier, plan)
+  claim needs_only(alphabet, rules, goal, earlier, text, plan)
     or count_meeting(goal, later, reachable, cost_of(alphabet, rules, text, start, plan)) > passes
 
   if plan is :changed(change) {
-    rule = rules[change.rule]
-    end = change.at + rule.from.size
+    use = change.use_in(rules, text)
+    replacement = use.replacement(rules)
+    end = change.at + rules[change.rule].from.size
     whole = cost_of(alphabet, rules, text, start, plan)
-    inner = cost_of(alphabet, rules, rule.replacement(), 0, change.inner)
+    inner = cost_of(alphabet, rules, replacement, 0, change.inner)
     rest = cost_of(alphabet, rules, text, end, change.rest)
-    prove change.inner.writes(alphabet, rules, rule.replacement(), 0)
+    prove change.inner.writes(alphabet, rules, replacement, 0)
       and change.rest.writes(alphabet, rules, text, end)
     dearer_is_met_more(goal, later, reachable, inner, whole)
     dearer_is_met_more(goal, later, reachable, rest, whole)
-    if goal.is_met(known_for(earlier, change.rule), inner) {
+    if goal.is_met(known_for(earlier, use), inner) {
       finds_a_part(alphabet, rules, goal, earlier, later, reachable, passes, text, end, change.rest)
-    } else if needs_only(alphabet, rules, goal, earlier, change.inner) {
-      later_meets_more(goal, earlier, later, reachable, inner, change.rule)
+    } else if needs_only(alphabet, rules, goal, earlier, replacement, change.inner) {
+      later_meets_more(goal, earlier, later, reachable, inner, use)
     } else {
       finds_a_part(
         alphabet,
@@ -129,7 +130,7 @@ proof fn finds_a_part(
         later,
         reachable,
         passes,
-        rule.replacement(),
+        replacement,
         0,
         change.inner,
       )
@@ -143,7 +144,7 @@ proof fn a_pass_advances(
   goal: Goal,
   earlier: Expansions,
   later: Expansions,
-  reachable: [Size],
+  reachable: [Use],
   passes: Int,
 ) {
   require is_closed(reachable, rules)
@@ -151,18 +152,18 @@ proof fn a_pass_advances(
   require is_one_pass_on(alphabet, rules, goal, earlier, later, reachable)
   claim has_advanced(alphabet, rules, goal, later, reachable, passes + 1)
 
-  prove every index in reachable {
+  prove every use in reachable {
     every plan: Plan {
-      if plan.writes(alphabet, rules, rules[index].replacement(), 0) {
+      if plan.writes(alphabet, rules, use.replacement(rules), 0) {
         goal.is_met(
-          known_for(later, index),
-          cost_of(alphabet, rules, rules[index].replacement(), 0, plan),
+          known_for(later, use),
+          cost_of(alphabet, rules, use.replacement(rules), 0, plan),
         )
           or count_meeting(
             goal,
             later,
             reachable,
-            cost_of(alphabet, rules, rules[index].replacement(), 0, plan),
+            cost_of(alphabet, rules, use.replacement(rules), 0, plan),
           ) > passes
       }
     }
@@ -175,29 +176,29 @@ proof fn a_pass_advances(
       later,
       reachable,
       passes,
-      rules[index].replacement(),
+      use.replacement(rules),
       0,
       plan,
     )
   }
 }
 
-// If a pass improves a rule, then there have been fewer passes than there are rules: the plan that
+// If a pass improves a use, then there have been fewer passes than there are uses: the plan that
 // it missed is matched by that many others.
 proof fn improving_is_early(
   alphabet: Alphabet,
   rules: [Rule],
   goal: Goal,
   expansions: Expansions,
-  reachable: [Size],
+  reachable: [Use],
   passes: Int,
-  index: Size,
+  use: Use,
   frontier: [Candidate],
 ) {
   require has_advanced(alphabet, rules, goal, expansions, reachable, passes)
-  require reachable.has(index), index < rules.size
-  require is_sound(alphabet, rules, goal, rules[index].replacement(), 0, frontier)
-  require is_better(goal, frontier, known_for(expansions, index))
+  require reachable.has(use), use.rule < rules.size
+  require is_sound(alphabet, rules, goal, use.replacement(rules), 0, frontier)
+  require is_better(goal, frontier, known_for(expansions, use))
   claim passes < reachable.size
 }
 

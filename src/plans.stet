@@ -2,7 +2,7 @@
 
 import ./alphabet { Alphabet }
 import ./passages { Passage }
-import ./rules { Rule, applies, matches }
+import ./rules { Rule, Use, applies, matches, use_at }
 
 // The search holds many plans that end alike, so they share their changes.
 pub type Plan = unchanged | changed(Frozen<Change>)
@@ -23,6 +23,10 @@ pub data Change {
   rest: Plan,
 }
 
+pub spec fn Change.use_in(self, rules: [Rule], text: Passage) -> Use {
+  use_at(rules, @rule, text, @at)
+}
+
 // The next four functions say what a plan means, and the package's claims rest on them.
 
 // Whether each change uses a listed rule where it matches, and they're in order and don't overlap.
@@ -39,7 +43,7 @@ pub spec fn Plan.is_valid(self, rules: [Rule], text: [Char], start: Int) -> Bool
 pub spec fn Plan.is_permitted(self, rules: [Rule], text: Passage) -> Bool {
   :changed(change) = self else return true
   applies(rules, change.rule, text, change.at)
-    and change.inner.is_permitted(rules, rules[change.rule].replacement())
+    and change.inner.is_permitted(rules, change.use_in(rules, text).replacement(rules))
     and change.rest.is_permitted(rules, text)
 }
 

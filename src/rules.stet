@@ -1,9 +1,19 @@
 // The user's substitutions, checked and indexed for the search.
 
-import ./passages { Passage }
+import ./passages { Edges, Passage }
 
 // Replacing `from` with `to` adds `penalty` to the damage. An empty `to` deletes it.
+// A new field would break callers' patterns, even if it had a default.
 pub data Substitution { from: Text, to: Text, penalty: Int }
+
+// A substitution, and where it may apply. A whole word has no letter, mark or digit next to it.
+pub type Scoped = anywhere(Substitution) | whole_word(Substitution)
+
+pub fn Scoped.substitution(self) -> Substitution {
+  match self {
+    :anywhere(substitution) | :whole_word(substitution) => substitution
+  }
+}
 
 // Each case holds the position of the substitution in its list.
 pub type InvalidSubstitution = empty_from(Int) | negative_penalty(Int)
@@ -30,9 +40,15 @@ pub spec fn InvalidSubstitution.is_first_in(self, substitutions: [Substitution])
 pub type Amount = Int where it >= 0
 
 // A substitution that has been checked, and split into characters.
-pub data Rule { from: List<Char>, to: List<Char>, penalty: Amount } where from.size > 0
+pub data Rule { from: List<Char>, to: List<Char>, penalty: Amount, is_whole_word: Bool = false }
+  where from.size > 0
 
-pub fn Rule.replacement(self) -> Passage { Passage { chars: @to } }
+// A rule, and the neighbours of its match. Together they decide what its replacement can become.
+pub data Use { rule: Size, edges: Edges }
+
+pub fn Use.replacement(self, rules: [Rule]) -> Passage {
+  Passage { chars: rules[@rule].to, edges: @edges }
+}
 
 // A rule is known by its index in `rules`, which is its substitution's position in the user's list.
 pub type Rulebook {
@@ -41,7 +57,10 @@ pub type Rulebook {
 
   // The most characters that one step uses up. It's at least 1, for a character that's kept.
   pub readonly longest_step: Size,
+
+  has_whole_words: Bool,
 }
+  claim @has_whole_words == minds_neighbours(@rules)
   claim @longest_step >= 1 and every rule in @rules { rule.from.size <= @longest_step }
   claim is_indexed(@rules, @by_first_char)
 
@@ -53,6 +72,8 @@ spec fn is_indexed(rules: [Rule], by_first_char: Map<Char, List<Size>>) -> Bool 
       every index in indexes { index < rules.size }
     }
 }
+
+pub spec fn minds_neighbours(rules: [Rule]) -> Bool { rules.any(rule => rule.is_whole_word) }
 
 pub spec fn Rule.is_for(self, substitution: Substitution) -> Bool {
   @from == substitution.from.char_list()
@@ -69,37 +90,56 @@ pub spec fn matches(rules: [Rule], index: Int, text: [Char], at: Int) -> Bool {
 
 // Whether the rule matches at this position, and may be used there.
 pub spec fn applies(rules: [Rule], index: Int, text: Passage, at: Int) -> Bool {
-  matches(rules, index, text.chars, at) and text.is_free(at, at + rules[index].from.size)
+  matches(rules, index, text.chars, at) and rules[index].may_replace(text, at)
 }
 
-// Whether the list has every rule that matches anywhere in the text.
-pub spec fn has_matches(indexes: [Size], rules: [Rule], text: Passage) -> Bool {
+// Whether a match at this position is free, and is a whole word if it has to be.
+fn Rule.may_replace(self, text: Passage, at: Size) -> Bool {
+  end = at + @from.size
+  text.is_free(at, end) and not (@is_whole_word and text.edges_of(at, end).touch_a_word())
+}
+
+// The use of a rule that matches at this position. Neighbours only matter to whole-word rules, so
+// a table that has none leaves them out, and each replacement is searched once and not four times.
+pub spec fn use_at(rules: [Rule], index: Size, text: Passage, at: Size) -> Use {
+  if not (minds_neighbours(rules) and matches(rules, index, text.chars, at)) {
+    return Use { rule: index, edges: Edges {} }
+  }
+
+  Use { rule: index, edges: text.edges_of(at, at + rules[index].from.size) }
+}
+
+// Whether the list has the use of every rule that applies anywhere in the text.
+pub spec fn has_matches(listed: [Use], rules: [Rule], text: Passage) -> Bool {
   every at in 0..text.chars.size {
     every index in 0..rules.size {
-      if applies(rules, index, text, at) { indexes.has(index) }
+      if applies(rules, index, text, at) { listed.has(use_at(rules, index, text, at)) }
     }
   }
 }
 
-// Whether the list has every rule that a chain can go on to, from one that's in it.
-pub spec fn is_closed(indexes: [Size], rules: [Rule]) -> Bool {
-  every index in indexes {
-    index < rules.size and has_matches(indexes, rules, rules[index].replacement())
+// Whether the list has every use that a chain can go on to, from one that's in it.
+pub spec fn is_closed(listed: [Use], rules: [Rule]) -> Bool {
+  every use in listed {
+    use.rule < rules.size and has_matches(listed, rules, use.replacement(rules))
   }
 }
 
-// Whether the map lists this rule under every rule that matches in its replacement.
-pub spec fn is_listed_as_user(users: Map<Size, List<Size>>, rules: [Rule], user: Size) -> Bool {
-  user < rules.size and every at in 0..rules[user].to.size {
+// Whether the map lists this use under every use that its replacement offers.
+pub spec fn is_listed_as_user(users: Map<Use, List<Use>>, rules: [Rule], user: Use) -> Bool {
+  user.rule < rules.size and every at in 0..rules[user.rule].to.size {
     every index in 0..rules.size {
-      if applies(rules, index, rules[user].replacement(), at) {
-        users.get(index) is some(listed) and listed.has(user)
+      if applies(rules, index, user.replacement(rules), at) {
+        users.get(use_at(rules, index, user.replacement(rules), at)) is some(listed)
+          and listed.has(user)
       }
     }
   }
 }
 
-pub fn Rulebook.new(substitutions: [Substitution]) -> Rulebook fails InvalidSubstitution {
+// `whole_words` has a flag for each substitution. Those past its end apply anywhere.
+pub fn Rulebook.new(substitutions: [Substitution], whole_words: [Bool] = []) -> Rulebook
+    fails InvalidSubstitution {
   claim fails == substitutions.any(each => each.from.is_empty() or each.penalty < 0)
   claim if fails problem { problem.is_first_in(substitutions) }
   claim if succeeds {
@@ -107,9 +147,14 @@ pub fn Rulebook.new(substitutions: [Substitution]) -> Rulebook fails InvalidSubs
       and every index, rule in result.rules { rule.is_for(substitutions[index]) }
   }
 
+  claim if succeeds {
+    every index, rule in result.rules { rule.is_whole_word == (whole_words.get(index) == true) }
+  }
+
   var rules = List<Rule>(), by_first_char = Map<Char, List<Size>>(), longest_step: Size = 1
   for index, substitution in substitutions {
     invariant rules.size == index and every i, rule in rules { rule.is_for(substitutions[i]) }
+    invariant every i, rule in rules { rule.is_whole_word == (whole_words.get(i) == true) }
 
     from = substitution.from.char_list()
 
@@ -121,10 +166,12 @@ pub fn Rulebook.new(substitutions: [Substitution]) -> Rulebook fails InvalidSubs
 
     longest_step = max(longest_step, from.size)
     by_first_char.get_or_insert(from[0], []).push(index)
-    rules.push(Rule { from, to: substitution.to.char_list(), penalty })
+    is_whole_word = whole_words.get(index) == true
+    rules.push(Rule { from, to: substitution.to.char_list(), penalty, is_whole_word })
   }
 
-  Rulebook { rules, by_first_char, longest_step }
+  has_whole_words = rules.any(rule => rule.is_whole_word)
+  Rulebook { rules, by_first_char, longest_step, has_whole_words }
 }
 
 // Returns the rules that apply at this position, in the order they were listed.
@@ -137,79 +184,92 @@ pub fn Rulebook.matches_at(self, text: Passage, at: Size) -> List<Size> {
 
   candidates = @by_first_char.get(text.chars[at]) else return []
   candidates.filter(index => {
-    from = @rules[index].from
-    text.chars[at..].starts_with(from) and text.is_free(at, at + from.size)
+    text.chars[at..].starts_with(@rules[index].from) and @rules[index].may_replace(text, at)
   })
 }
 
-// Returns the rules that match in the text, then those that match in their replacements, and so on.
-// A search scans the replacements of no others.
-pub fn Rulebook.reachable_from(self, text: Passage) -> List<Size> {
+pub fn Rulebook.use_of(self, index: Size, text: Passage, at: Size) -> Use {
+  proved require matches(@rules, index, text.chars, at)
+  claim result == use_at(@rules, index, text, at)
+
+  edges = if @has_whole_words { text.edges_of(at, at + @rules[index].from.size) } else { Edges {} }
+  Use { rule: index, edges }
+}
+
+// Returns the uses that the text offers, then those that their replacements offer, and so on. A
+// search scans the replacements of no others.
+pub fn Rulebook.reachable_from(self, text: Passage) -> List<Use> {
   claim has_matches(result, @rules, text) and is_closed(result, @rules)
 
-  var found = Set<Size>(), done: Size = 0
+  var found = Set<Use>(), done: Size = 0
   @add_matches(text, edit found)
   while done < found.size {
-    decreases @rules.size - done
-    invariant every index in found.keys() { index < @rules.size }
+    decreases 4 * @rules.size - done
+    invariant every use in found.keys() { use.rule < @rules.size }
     invariant every i in 0..done {
-      has_matches(found.keys(), @rules, @rules[found.keys()[i]].replacement())
+      has_matches(found.keys(), @rules, found.keys()[i].replacement(@rules))
     }
 
-    proof pigeonhole_in_range(found.keys(), index => index, 0, @rules.size)
-    @add_matches(@rules[found.key_at(done)].replacement(), edit found)
+    proof pigeonhole_in_range(found.keys(), use => use.number(), 0, 4 * @rules.size)
+    next = found.key_at(done)
+    @add_matches(next.replacement(@rules), edit found)
     done += 1
   }
 
   found.keys()
 }
 
-// For each rule, returns those of the given rules in whose replacement it matches.
-pub fn Rulebook.users_among(self, indexes: [Size]) -> Map<Size, List<Size>> {
-  proved require every index in indexes { index < @rules.size }
-  claim every user in indexes { is_listed_as_user(result, @rules, user) }
+// Numbers the four uses that each rule can have.
+spec fn Use.number(self) -> Int {
+  4 * @rule + (if @edges.word_before { 2 } else { 0 }) + (if @edges.word_after { 1 } else { 0 })
+}
+
+// For each use, returns those of the given ones whose replacement offers it.
+pub fn Rulebook.users_among(self, given: [Use]) -> Map<Use, List<Use>> {
+  proved require every use in given { use.rule < @rules.size }
+  claim every user in given { is_listed_as_user(result, @rules, user) }
   claim every _, listed in result {
-    every user in listed { indexes.has(user) }
+    every user in listed { given.has(user) }
   }
 
-  var users = Map<Size, List<Size>>()
-  for done, user in indexes {
-    invariant every i in 0..done { is_listed_as_user(users, @rules, indexes[i]) }
+  var users = Map<Use, List<Use>>()
+  for done, user in given {
+    invariant every i in 0..done { is_listed_as_user(users, @rules, given[i]) }
     invariant every _, listed in users {
-      every each in listed { indexes.has(each) }
+      every each in listed { given.has(each) }
     }
 
-    var used = Set<Size>()
-    @add_matches(@rules[user].replacement(), edit used)
-    for at, index in used.keys() {
-      invariant every i in 0..done { is_listed_as_user(users, @rules, indexes[i]) }
+    var used = Set<Use>()
+    @add_matches(user.replacement(@rules), edit used)
+    for at, use in used.keys() {
+      invariant every i in 0..done { is_listed_as_user(users, @rules, given[i]) }
       invariant every _, listed in users {
-        every each in listed { indexes.has(each) }
+        every each in listed { given.has(each) }
       }
 
       invariant every i in 0..at {
         users.get(used.keys()[i]) is some(listed) and listed.has(user)
       }
 
-      users.get_or_insert(index, []).push(user)
+      users.get_or_insert(use, []).push(user)
     }
   }
 
   users
 }
 
-fn Rulebook.add_matches(self, text: Passage, edit found: Set<Size>) {
+fn Rulebook.add_matches(self, text: Passage, edit found: Set<Use>) {
   claim (old found).keys().is_prefix_of(found.keys())
-  claim every index in found.keys() { (old found).has(index) or index < @rules.size }
+  claim every use in found.keys() { (old found).has(use) or use.rule < @rules.size }
   claim has_matches(found.keys(), @rules, text)
 
   for at in 0..text.chars.size {
     invariant every earlier in 0..at {
       every index in 0..@rules.size {
-        if applies(@rules, index, text, earlier) { found.has(index) }
+        if applies(@rules, index, text, earlier) { found.has(use_at(@rules, index, text, earlier)) }
       }
     }
 
-    found.extend(@matches_at(text, at))
+    for index in @matches_at(text, at) { found.add(@use_of(index, text, at)) }
   }
 }

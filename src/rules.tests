@@ -1,5 +1,7 @@
 fn deletion(from: Str, penalty: Int = 1) -> Substitution { Substitution { from, to: "", penalty } }
 
+fn plain(rule: Int) -> Use { Use { rule, edges: Edges {} } }
+
 test "every rule that matches is found, in the order of the list" {
   book = Rulebook.new(["éa", "a", "é", "éab", "é"].map(from => deletion(from)))
   chars = "éaxé".char_list()
@@ -28,13 +30,24 @@ test "the first bad substitution is the one that's reported" {
 test "the reachable rules are those on a chain from the text, even one that's a cycle" {
   pairs = [("c", "a"), ("x", "a"), ("b", "cc"), ("a", "b")]
   book = Rulebook.new(pairs.map(((from, to)) => Substitution { from, to, penalty: 0 }))
-  expect book.reachable_from(Passage { chars: "-a-".char_list() }) == [3, 2, 0]
+  expect book.reachable_from(Passage { chars: "-a-".char_list() }) == [3, 2, 0].map(plain)
   expect book.reachable_from(Passage { chars: "--".char_list() }) == []
 }
 
 test "a rule's users are those in whose replacement it matches" {
   pairs = [("a", "bc"), ("b", ""), ("bc", "b"), ("x", "b")]
   book = Rulebook.new(pairs.map(((from, to)) => Substitution { from, to, penalty: 0 }))
-  users = book.users_among([0, 1, 2])
-  expect users.size == 2 and users[1] == [0, 2] and users[2] == [0]
+  users = book.users_among([0, 1, 2].map(plain))
+  expect users.size == 2 and users[plain(1)] == [0, 2].map(plain) and users[plain(2)] == [plain(0)]
+}
+
+test "uses are told apart by their neighbours only if some rule is whole-word" {
+  substitutions = [deletion("a"), deletion("x")]
+  chars = "a ab ba".char_list()
+  expect Rulebook.new(substitutions).reachable_from(Passage { chars }) == [plain(0)]
+  expect Rulebook.new(substitutions, [false, true]).reachable_from(Passage { chars }) == [
+    plain(0),
+    Use { rule: 0, edges: Edges { word_after: true } },
+    Use { rule: 0, edges: Edges { word_before: true } },
+  ]
 }

@@ -2,7 +2,8 @@
 //
 // A scan goes through a text from its end, and builds the frontier for each position from those
 // after it. To use a rule it needs the frontier of that rule's replacement, and so the replacements
-// are scanned first, over and over, until none of their frontiers improves.
+// are scanned first, over and over, until none of their frontiers improves. That frontier depends
+// on the neighbours of the match, so there's one for each Use of a rule.
 
 part obstacle_proof, passes_proof, search_proof
 
@@ -10,10 +11,10 @@ import ./alphabet { Alphabet }
 import ./frontiers { Candidate, Cost, Goal, Replacement, Step, cost_of, is_as_good, merge }
 import ./passages { Passage }
 import ./plans { Change, Plan, is_writable }
-import ./rules { Rule, Rulebook, applies, has_matches, is_closed, is_listed_as_user }
+import ./rules { Rule, Rulebook, Use, applies, has_matches, is_closed, is_listed_as_user, use_at }
 
-// The frontier of each rule's replacement. A rule is absent until there's a way to write that.
-type Expansions = Map<Size, List<Candidate>>
+// The frontier of a rule's replacement, for each use. One is absent until it can be written.
+type Expansions = Map<Use, List<Candidate>>
 
 // Whether each plan in the frontier writes the text, costs what it says, and is within any budget.
 pub spec fn is_sound(
@@ -44,7 +45,7 @@ pub fn search(alphabet: Alphabet, book: Rulebook, goal: Goal, text: Passage) -> 
   expansions = expand(alphabet, book, goal, reachable)
   prove every plan: Plan {
     if plan.writes(alphabet, book.rules, text, 0) {
-      needs_only(alphabet, book.rules, goal, expansions, plan)
+      needs_only(alphabet, book.rules, goal, expansions, text, plan)
     }
   } by {
     settled_is_enough(alphabet, book.rules, goal, expansions, reachable, text, 0, plan)
@@ -54,14 +55,14 @@ pub fn search(alphabet: Alphabet, book: Rulebook, goal: Goal, text: Passage) -> 
 }
 
 // As in Bellman-Ford, each pass follows the chains one link further. Going round a cycle never
-// helps, so there's at most one pass for each rule, and one more that finds nothing.
+// helps, so there's at most one pass for each use, and one more that finds nothing.
 //
 // A pass sees only what earlier passes found. So of two plans that cost the same, the one with the
-// shorter chain is found first and stays, whatever order the rules are scanned in.
-fn expand(alphabet: Alphabet, book: Rulebook, goal: Goal, reachable: [Size]) -> Expansions {
+// shorter chain is found first and stays, whatever order the uses are scanned in.
+fn expand(alphabet: Alphabet, book: Rulebook, goal: Goal, reachable: [Use]) -> Expansions {
   proved require is_closed(reachable, book.rules)
   claim are_sound(alphabet, book.rules, goal, result)
-  claim every index in reachable { is_settled(alphabet, book.rules, goal, result, index) }
+  claim every use in reachable { is_settled(alphabet, book.rules, goal, result, use) }
 
   users = book.users_among(reachable)
   var expansions = Expansions(), stale = Set.of(reachable)
@@ -71,18 +72,18 @@ fn expand(alphabet: Alphabet, book: Rulebook, goal: Goal, reachable: [Size]) -> 
     invariant stale.is_empty() or passes <= reachable.size
     invariant has_advanced(alphabet, book.rules, goal, expansions, reachable, passes)
     invariant are_sound(alphabet, book.rules, goal, expansions)
-    invariant every index in stale.keys() { reachable.has(index) }
-    invariant every index in reachable {
-      stale.has(index) or is_settled(alphabet, book.rules, goal, expansions, index)
+    invariant every use in stale.keys() { reachable.has(use) }
+    invariant every use in reachable {
+      stale.has(use) or is_settled(alphabet, book.rules, goal, expansions, use)
     }
 
     spec earlier = expansions
     improved = improvements(alphabet, book, goal, expansions, stale.keys())
-    prove every index in reachable {
-      is_caught_up(alphabet, book.rules, goal, earlier, improved, index)
+    prove every use in reachable {
+      is_caught_up(alphabet, book.rules, goal, earlier, improved, use)
     }
 
-    prove every index, _ in improved { passes < reachable.size } by {
+    prove every use, _ in improved { passes < reachable.size } by {
       improving_is_early(
         alphabet,
         book.rules,
@@ -90,18 +91,18 @@ fn expand(alphabet: Alphabet, book: Rulebook, goal: Goal, reachable: [Size]) -> 
         earlier,
         reachable,
         passes,
-        index,
-        known_for(improved, index),
+        use,
+        known_for(improved, use),
       )
     }
 
-    // Another scan can only help a replacement in which one of those rules matches.
+    // Another scan can only help a replacement in which one of those uses is offered.
     stale.clear()
-    for index, frontier in improved {
+    for use, frontier in improved {
       invariant are_sound(alphabet, book.rules, goal, expansions)
       invariant every other in stale.keys() { reachable.has(other) }
       invariant stale.is_empty() or passes < reachable.size
-      invariant every other: Size {
+      invariant every other: Use {
         identical(
           expansions.get(other),
           if improved.has(other) and not _rest.has(other) {
@@ -112,18 +113,18 @@ fn expand(alphabet: Alphabet, book: Rulebook, goal: Goal, reachable: [Size]) -> 
         )
       }
 
-      invariant every other: Size {
+      invariant every other: Use {
         if improved.has(other) and not _rest.has(other) and users.get(other) is some(affected) {
           every user in affected { stale.has(user) }
         }
       }
 
-      expansions[index] = frontier
-      if users.get(index) is some(affected) { stale.extend(affected) }
+      expansions[use] = frontier
+      if users.get(use) is some(affected) { stale.extend(affected) }
     }
 
-    prove every index in reachable {
-      if not stale.has(index) { is_settled(alphabet, book.rules, goal, expansions, index) }
+    prove every use in reachable {
+      if not stale.has(use) { is_settled(alphabet, book.rules, goal, expansions, use) }
     } by {
       stays_complete(
         alphabet,
@@ -131,8 +132,8 @@ fn expand(alphabet: Alphabet, book: Rulebook, goal: Goal, reachable: [Size]) -> 
         goal,
         earlier,
         expansions,
-        book.rules[index].replacement(),
-        known_for(expansions, index),
+        use.replacement(book.rules),
+        known_for(expansions, use),
       )
     }
 
@@ -143,50 +144,50 @@ fn expand(alphabet: Alphabet, book: Rulebook, goal: Goal, reachable: [Size]) -> 
   expansions
 }
 
-// Scans the replacements of these rules, and returns the new frontier of each that improves.
+// Scans the replacements of these uses, and returns the new frontier of each that improves.
 fn improvements(
   alphabet: Alphabet,
   book: Rulebook,
   goal: Goal,
   expansions: Expansions,
-  indexes: [Size],
+  stale: [Use],
 ) -> Expansions {
   proved require are_sound(alphabet, book.rules, goal, expansions)
-  proved require every index in indexes { index < book.rules.size }
+  proved require every use in stale { use.rule < book.rules.size }
   claim are_sound(alphabet, book.rules, goal, result)
-  claim every index, frontier in result {
-    indexes.has(index) and is_better(goal, frontier, known_for(expansions, index))
+  claim every use, frontier in result {
+    stale.has(use) and is_better(goal, frontier, known_for(expansions, use))
   }
 
-  claim every index in indexes {
-    is_caught_up(alphabet, book.rules, goal, expansions, result, index)
+  claim every use in stale {
+    is_caught_up(alphabet, book.rules, goal, expansions, result, use)
   }
 
   var improved = Expansions()
-  for done, index in indexes {
+  for done, use in stale {
     invariant are_sound(alphabet, book.rules, goal, improved)
     invariant every other, frontier in improved {
-      indexes.has(other) and is_better(goal, frontier, known_for(expansions, other))
+      stale.has(other) and is_better(goal, frontier, known_for(expansions, other))
     }
 
     invariant every i in 0..done {
-      is_caught_up(alphabet, book.rules, goal, expansions, improved, indexes[i])
+      is_caught_up(alphabet, book.rules, goal, expansions, improved, stale[i])
     }
 
     invariant every other, _ in improved {
       is_caught_up(alphabet, book.rules, goal, expansions, improved, other)
     }
 
-    found = scan(alphabet, book, goal, expansions, book.rules[index].replacement())
-    if found.all(candidate => is_known(goal, expansions, index, candidate.cost)) {
-      prove every each in found { goal.is_met(known_for(expansions, index), each.cost) }
+    found = scan(alphabet, book, goal, expansions, use.replacement(book.rules))
+    if found.all(candidate => is_known(goal, expansions, use, candidate.cost)) {
+      prove every each in found { goal.is_met(known_for(expansions, use), each.cost) }
       continue
     }
 
-    prove any each in found { not goal.is_met(known_for(expansions, index), each.cost) }
+    prove any each in found { not goal.is_met(known_for(expansions, use), each.cost) }
 
     // A step of no width adds nothing, so this merges the two as they are.
-    improved[index] = if expansions.get(index) is some(known) {
+    improved[use] = if expansions.get(use) is some(known) {
       merge(goal, known, :keep(0), found)
     } else {
       found
@@ -196,8 +197,8 @@ fn improvements(
   improved
 }
 
-fn is_known(goal: Goal, expansions: Expansions, index: Size, cost: Cost) -> Bool {
-  expansions.get(index) is some(known) and known.any(other => goal.covers(other.cost, cost))
+fn is_known(goal: Goal, expansions: Expansions, use: Use, cost: Cost) -> Bool {
+  expansions.get(use) is some(known) and known.any(other => goal.covers(other.cost, cost))
 }
 
 // Returns the frontier of a text, using only the expansions that are known so far.
@@ -269,11 +270,11 @@ fn frontier_at(
   for done, index in found {
     invariant is_sound(alphabet, book.rules, goal, text, at, frontier)
     invariant every i in 0..done {
-      has_tried_rule(book.rules, goal, expansions, at, suffixes, found[i], frontier)
+      has_tried_rule(book.rules, goal, expansions, text, at, suffixes, found[i], frontier)
     }
 
     rule = book.rules[index]
-    inners = expansions.get(index) else continue
+    inners = expansions.get(book.use_of(index, text, at)) else continue
     spec earlier = frontier
     for tried, inner in inners {
       invariant is_as_good(goal, frontier, earlier)
@@ -301,7 +302,7 @@ fn frontier_at(
 
   prove every plan: Plan {
     if plan.writes(alphabet, book.rules, text, at)
-        and needs_only(alphabet, book.rules, goal, expansions, plan) {
+        and needs_only(alphabet, book.rules, goal, expansions, text, plan) {
       goal.is_met(frontier, cost_of(alphabet, book.rules, text, at, plan))
     }
   } by {
@@ -321,8 +322,8 @@ pub fn obstacle(alphabet: Alphabet, book: Rulebook, text: Passage) -> Size {
 
   reachable = book.reachable_from(text)
   expansions = expand(alphabet, book, :narrowest, reachable)
-  prove every index in reachable { knows_writable(alphabet, book.rules, expansions, index) } by {
-    settled_knows_writable(alphabet, book.rules, expansions, reachable, index)
+  prove every use in reachable { knows_writable(alphabet, book.rules, expansions, use) } by {
+    settled_knows_writable(alphabet, book.rules, expansions, reachable, use)
   }
 
   prove Plan.unchanged.writes(alphabet, book.rules, text.up_to(0), 0)
@@ -357,8 +358,9 @@ pub fn obstacle(alphabet: Alphabet, book: Rulebook, text: Passage) -> Size {
         has_followed(alphabet, book.rules, text, is_reached, at, found[i])
       }
 
-      prove knows_writable(alphabet, book.rules, expansions, index)
-      if expansions.has(index) {
+      use = book.use_of(index, text, at)
+      prove knows_writable(alphabet, book.rules, expansions, use)
+      if expansions.has(use) {
         proof extending_by_rule(alphabet, book.rules, text, at, index)
         is_reached[at + book.rules[index].from.size] = true
       }

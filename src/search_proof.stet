@@ -3,15 +3,15 @@
 part of search
 
 spec fn are_sound(alphabet: Alphabet, rules: [Rule], goal: Goal, expansions: Expansions) -> Bool {
-  every index, frontier in expansions {
-    index < rules.size
+  every use, frontier in expansions {
+    use.rule < rules.size
       and frontier.size > 0
-      and is_sound(alphabet, rules, goal, rules[index].replacement(), 0, frontier)
+      and is_sound(alphabet, rules, goal, use.replacement(rules), 0, frontier)
   }
 }
 
-spec fn known_for(expansions: Expansions, index: Size) -> [Candidate] {
-  if expansions.get(index) is some(frontier) { frontier } else { [] }
+spec fn known_for(expansions: Expansions, use: Use) -> [Candidate] {
+  if expansions.get(use) is some(frontier) { frontier } else { [] }
 }
 
 // Whether, for each rule that the plan uses on the text itself, the expansions have as good a way
@@ -21,13 +21,15 @@ spec fn needs_only(
   rules: [Rule],
   goal: Goal,
   expansions: Expansions,
+  text: Passage,
   plan: Plan,
 ) -> Bool {
   :changed(change) = plan else return true
   if change.rule >= rules.size { return false }
-  inner = cost_of(alphabet, rules, rules[change.rule].replacement(), 0, change.inner)
-  goal.is_met(known_for(expansions, change.rule), inner)
-    and needs_only(alphabet, rules, goal, expansions, change.rest)
+  use = change.use_in(rules, text)
+  inner = cost_of(alphabet, rules, use.replacement(rules), 0, change.inner)
+  goal.is_met(known_for(expansions, use), inner)
+    and needs_only(alphabet, rules, goal, expansions, text, change.rest)
 }
 
 // Whether the frontier is as good as every plan that needs only these expansions.
@@ -42,44 +44,44 @@ spec fn is_complete(
 ) -> Bool {
   every plan: Plan {
     if plan.writes(alphabet, rules, text, start)
-        and needs_only(alphabet, rules, goal, expansions, plan) {
+        and needs_only(alphabet, rules, goal, expansions, text, plan) {
       goal.is_met(frontier, cost_of(alphabet, rules, text, start, plan))
     }
   }
 }
 
-// Whether another scan of this rule's replacement would find nothing better.
+// Whether another scan of this use's replacement would find nothing better.
 spec fn is_settled(
   alphabet: Alphabet,
   rules: [Rule],
   goal: Goal,
   expansions: Expansions,
-  index: Size,
+  use: Use,
 ) -> Bool {
-  index < rules.size
+  use.rule < rules.size
     and is_complete(
       alphabet,
       rules,
       goal,
       expansions,
-      rules[index].replacement(),
+      use.replacement(rules),
       0,
-      known_for(expansions, index),
+      known_for(expansions, use),
     )
 }
 
-// Whether this rule's frontier, once it's improved, misses nothing that a scan would now find.
+// Whether this use's frontier, once it's improved, misses nothing that a scan would now find.
 spec fn is_caught_up(
   alphabet: Alphabet,
   rules: [Rule],
   goal: Goal,
   expansions: Expansions,
   improved: Expansions,
-  index: Size,
+  use: Use,
 ) -> Bool {
-  frontier = known_for(if improved.has(index) { improved } else { expansions }, index)
-  index < rules.size
-    and is_complete(alphabet, rules, goal, expansions, rules[index].replacement(), 0, frontier)
+  frontier = known_for(if improved.has(use) { improved } else { expansions }, use)
+  use.rule < rules.size
+    and is_complete(alphabet, rules, goal, expansions, use.replacement(rules), 0, frontier)
 }
 
 // Whether the frontier is as good as a step with this cost, followed by any of `rests`.
@@ -102,6 +104,7 @@ spec fn has_tried_rule(
   rules: [Rule],
   goal: Goal,
   expansions: Expansions,
+  text: Passage,
   at: Size,
   suffixes: [List<Candidate>],
   index: Size,
@@ -109,7 +112,7 @@ spec fn has_tried_rule(
 ) -> Bool {
   index < rules.size
     and at + rules[index].from.size < suffixes.size
-    and every inner in known_for(expansions, index) {
+    and every inner in known_for(expansions, use_at(rules, index, text, at)) {
       has_tried(
         goal,
         inner.cost.plus(Cost { width: 0, penalty: rules[index].penalty }),
@@ -139,9 +142,10 @@ proof fn replacing(alphabet: Alphabet, rules: [Rule], text: Passage, at: Int, pl
   claim if plan is :changed(change) and change.at == at and applies(rules, change.rule, text, at) {
     rule = rules[change.rule]
     end = at + rule.from.size
-    inner = cost_of(alphabet, rules, rule.replacement(), 0, change.inner)
+    replacement = change.use_in(rules, text).replacement(rules)
+    inner = cost_of(alphabet, rules, replacement, 0, change.inner)
     plan.writes(alphabet, rules, text, at)
-        == (change.inner.writes(alphabet, rules, rule.replacement(), 0)
+        == (change.inner.writes(alphabet, rules, replacement, 0)
           and change.rest.writes(alphabet, rules, text, end)
           and (not change.leaves_nothing or inner.width == 0))
       and cost_of(alphabet, rules, text, at, plan)
@@ -183,12 +187,12 @@ proof fn some_step_begins(
   require has_tried_keeping(alphabet, goal, text.chars[at], suffixes[at + 1], frontier)
   require every index in 0..book.rules.size {
     if applies(book.rules, index, text, at) {
-      has_tried_rule(book.rules, goal, expansions, at, suffixes, index, frontier)
+      has_tried_rule(book.rules, goal, expansions, text, at, suffixes, index, frontier)
     }
   }
 
   require plan.writes(alphabet, book.rules, text, at),
-    needs_only(alphabet, book.rules, goal, expansions, plan)
+    needs_only(alphabet, book.rules, goal, expansions, text, plan)
   claim goal.is_met(frontier, cost_of(alphabet, book.rules, text, at, plan))
 
   rules = book.rules
@@ -196,7 +200,7 @@ proof fn some_step_begins(
     rule = rules[change.rule]
     end = at + rule.from.size
     penalty = Cost { width: 0, penalty: rule.penalty }
-    inners = known_for(expansions, change.rule)
+    inners = known_for(expansions, change.use_in(rules, text))
     rest = cost_of(alphabet, rules, text, end, change.rest)
     prove goal.is_met(suffixes[end], rest)
     prove every each in inners { goal.is_met(frontier, each.cost.plus(penalty).plus(rest)) } by {
@@ -215,45 +219,37 @@ proof fn settled_is_enough(
   rules: [Rule],
   goal: Goal,
   expansions: Expansions,
-  reachable: [Size],
+  reachable: [Use],
   text: Passage,
   start: Int,
   plan: Plan,
 ) {
   require is_closed(reachable, rules), has_matches(reachable, rules, text)
-  require every index in reachable { is_settled(alphabet, rules, goal, expansions, index) }
+  require every use in reachable { is_settled(alphabet, rules, goal, expansions, use) }
   require plan.writes(alphabet, rules, text, start)
-  claim needs_only(alphabet, rules, goal, expansions, plan)
+  claim needs_only(alphabet, rules, goal, expansions, text, plan)
 
   if plan is :changed(change) {
-    rule = rules[change.rule]
-    end = change.at + rule.from.size
-    settled_is_enough(
-      alphabet,
-      rules,
-      goal,
-      expansions,
-      reachable,
-      rule.replacement(),
-      0,
-      change.inner,
-    )
+    replacement = change.use_in(rules, text).replacement(rules)
+    end = change.at + rules[change.rule].from.size
+    settled_is_enough(alphabet, rules, goal, expansions, reachable, replacement, 0, change.inner)
     settled_is_enough(alphabet, rules, goal, expansions, reachable, text, end, change.rest)
   }
 }
 
-// Whether the two agree on every rule that matches in the text.
+// Whether the two agree on every use that the text offers.
 spec fn agree_on(rules: [Rule], earlier: Expansions, later: Expansions, text: Passage) -> Bool {
   every at in 0..text.chars.size {
     every index in 0..rules.size {
       if applies(rules, index, text, at) {
-        identical(known_for(earlier, index), known_for(later, index))
+        use = use_at(rules, index, text, at)
+        identical(known_for(earlier, use), known_for(later, use))
       }
     }
   }
 }
 
-// A text needn't be scanned again when only the expansions of other rules have changed.
+// A text needn't be scanned again when only the expansions of other uses have changed.
 proof fn stays_complete(
   alphabet: Alphabet,
   rules: [Rule],
@@ -268,8 +264,8 @@ proof fn stays_complete(
   claim is_complete(alphabet, rules, goal, later, text, 0, frontier)
 
   prove every plan: Plan {
-    if plan.is_permitted(rules, text) and needs_only(alphabet, rules, goal, later, plan) {
-      needs_only(alphabet, rules, goal, earlier, plan)
+    if plan.is_permitted(rules, text) and needs_only(alphabet, rules, goal, later, text, plan) {
+      needs_only(alphabet, rules, goal, earlier, text, plan)
     }
   } by {
     needed_earlier(alphabet, rules, goal, earlier, later, text, plan)
@@ -286,8 +282,8 @@ proof fn needed_earlier(
   plan: Plan,
 ) {
   require agree_on(rules, earlier, later, text)
-  require plan.is_permitted(rules, text), needs_only(alphabet, rules, goal, later, plan)
-  claim needs_only(alphabet, rules, goal, earlier, plan)
+  require plan.is_permitted(rules, text), needs_only(alphabet, rules, goal, later, text, plan)
+  claim needs_only(alphabet, rules, goal, earlier, text, plan)
 
   if plan is :changed(change) {
     needed_earlier(alphabet, rules, goal, earlier, later, text, change.rest)
