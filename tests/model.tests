@@ -1,7 +1,8 @@
 // Compares the package with a model that lists every version of a text.
 
-import fitter { Alphabet, Fitted, Fitter, Obstacle, Substitution }
+import fitter { Alphabet, FitError, Fitted, Fitter, Obstacle, Piece, Scoped, Substitution }
 import random
+import ./spans { Link, Span, random_pieces, random_scopes, unscoped }
 
 // The device takes "a" and "é" in one unit, and "€" in two. It doesn't take the others.
 const symbols: List<Text> = ["a", "é", "€", "x", "😀"]
@@ -9,22 +10,24 @@ const symbols: List<Text> = ["a", "é", "€", "x", "😀"]
 fn units(text: Str) -> Int { text.char_count() + text.count("€") }
 
 // Returns each version of the text that the device accepts, with the least penalty that gives it.
-// No chain uses a substitution twice, since leaving out the cycle is no wider and costs no more.
-fn versions(substitutions: [Substitution], text: Str) -> Map<Text, Int> {
+// `chain` is what led to this text. No chain has a needless cycle, since leaving that out is no
+// wider and costs no more.
+fn versions(listed: [Scoped], span: Span, chain: [Link] = []) -> Map<Text, Int> {
   var found = Map<Text, Int>()
-  if text.is_empty() { found[""] = 0 }
+  if span.text.is_empty() { found[""] = 0 }
   for kept in ["a", "é", "€"] {
-    rest = text.strip_prefix(kept) else continue
-    for tail, penalty in versions(substitutions, rest) { offer(edit found, kept + tail, penalty) }
+    rest = span.without(kept) else continue
+    for tail, penalty in versions(listed, rest, chain) { offer(edit found, kept + tail, penalty) }
   }
 
-  for index, substitution in substitutions {
-    rest = text.strip_prefix(substitution.from) else continue
-    tails = versions(substitutions, rest)
-    others = substitutions[..index] + substitutions[index + 1..]
-    for head, head_penalty in versions(others, substitution.to) {
+  for index, entry in listed {
+    (replacement, rest) = span.replaced(entry) else continue
+    link = Link { index, before: replacement.before, after: replacement.after }
+    if link.repeats(chain, listed) { continue }
+    tails = versions(listed, rest, chain)
+    for head, head_penalty in versions(listed, replacement, chain + [link]) {
       for tail, tail_penalty in tails {
-        offer(edit found, head + tail, substitution.penalty + head_penalty + tail_penalty)
+        offer(edit found, head + tail, unscoped(entry).penalty + head_penalty + tail_penalty)
       }
     }
   }
@@ -37,21 +40,27 @@ fn offer(edit found: Map<Text, Int>, version: Str, penalty: Int) {
 }
 
 // The character after the longest start of the text that can be written.
-fn obstacle(substitutions: [Substitution], text: Str) -> Obstacle {
-  chars = text.char_list()
-  var position = chars.size - 1
-  while versions(substitutions, Text.from_chars(chars[..position])).is_empty() { position -= 1 }
-  Obstacle { char: chars[position], position }
+fn obstacle(listed: [Scoped], span: Span) -> Obstacle {
+  chars = span.text.char_list()
+  for position in reverse 0..chars.size {
+    start = Span { ..span, text: Text.from_chars(chars[..position]), after: chars[position] }
+    if not versions(listed, start).is_empty() {
+      return Obstacle { char: chars[position], position }
+    }
+  }
+
+  panic("the empty start can be written")
 }
 
+const alphabet = Alphabet.new("aé", wide: "€")
+
 // Tries every budget that could matter, and returns the number of different answers that fitted.
-fn compare(substitutions: [Substitution], text: Str) -> Int {
-  device = Fitter.new(Alphabet.new("aé", wide: "€"), substitutions)
-  all = versions(substitutions, text)
+fn compare(listed: [Scoped], span: Span, fit: fn(Int) -> Fitted fails FitError) -> Int {
+  text = span.text
+  all = versions(listed, span)
   costs = all.map((version, penalty) => (penalty, units(version)))
   (_, widest_needed) = costs.min() else {
-    expect device.fit(text, 1000) fails :unwritable(found)
-      and found == obstacle(substitutions, text)
+    expect fit(1000) fails :unwritable(found) and found == obstacle(listed, span)
     return 0
   }
 
@@ -59,11 +68,11 @@ fn compare(substitutions: [Substitution], text: Str) -> Int {
   for budget in -1..=max(widest_needed, units(text)) + 1 {
     (penalty, width) = costs.filter(((_, needed)) => needed <= budget).min() else {
       smallest = costs.map(((_, needed)) => needed).min()
-      expect device.fit(text, budget) fails :too_long(reported) and reported == smallest
+      expect fit(budget) fails :too_long(reported) and reported == smallest
       continue
     }
 
-    answer = device.fit(text, budget)
+    answer = fit(budget)
     if all.get(text) == 0 and units(text) <= budget {
       expect answer == Fitted { text, width: units(text), penalty: 0 }
     } else {
@@ -83,21 +92,62 @@ fn random_text(edit rng: random.Rng, size: Int) -> Text {
   text
 }
 
+fn random_table(edit rng: random.Rng) -> List<Substitution> {
+  var substitutions = List<Substitution>()
+  for _ in 0..rng.below(7) {
+    from = random_text(edit rng, if rng.below(4) == 0 { 2 } else { 1 })
+    to = random_text(edit rng, rng.below(3))
+    substitutions.push(Substitution { from, to, penalty: rng.below(4) })
+  }
+
+  substitutions
+}
+
 test "it agrees with the model on random tables, which have cycles, overlaps and ties" {
   var rng = random.new(1), unwritable = 0, with_trades = 0
   for _ in 0..15_000 {
-    var substitutions = List<Substitution>()
-    for _ in 0..rng.below(7) {
-      from = random_text(edit rng, if rng.below(4) == 0 { 2 } else { 1 })
-      to = random_text(edit rng, rng.below(3))
-      substitutions.push(Substitution { from, to, penalty: rng.below(4) })
-    }
-
-    answers = compare(substitutions, random_text(edit rng, rng.below(6)))
+    substitutions = random_table(edit rng)
+    text = random_text(edit rng, rng.below(6))
+    device = Fitter.new(alphabet, substitutions)
+    listed = substitutions.map(each => Scoped.anywhere(each))
+    answers = compare(listed, Span { text }, budget => device.fit(text, budget))
     if answers == 0 { unwritable += 1 }
     if answers >= 3 { with_trades += 1 }
   }
 
   // The tables have to be varied enough to show something.
   expect unwritable >= 1000 and with_trades >= 400
+}
+
+test "it agrees with the model on whole words and protected pieces" {
+  set_time_limit(120s)
+  var rng = random.new(2), unwritable = 0, with_trades = 0
+  for _ in 0..15_000 {
+    listed = random_scopes(edit rng, random_table(edit rng))
+    pieces = random_pieces(edit rng, random_text(edit rng, rng.below(6)))
+    device = Fitter.with_scopes(alphabet, listed)
+    answers = compare(listed, Span.of(pieces), budget => device.fit_pieces(pieces, budget))
+    if answers == 0 { unwritable += 1 }
+    if answers >= 3 { with_trades += 1 }
+  }
+
+  expect unwritable >= 1000 and with_trades >= 150
+}
+
+// Returns the answer or the failure, in a form that can be compared.
+fn outcome(fit: fn() -> Fitted fails FitError) -> Text {
+  "{fit()}" catch problem { "{problem}" }
+}
+
+test "free pieces give the same answer as the joined text, whatever empty ones are among them" (
+  seed: u64,
+) {
+  var rng = random.new(seed)
+  device = Fitter.with_scopes(alphabet, random_scopes(edit rng, random_table(edit rng)))
+  texts = List.filled_by(rng.below(5), _ => random_text(edit rng, rng.below(3)))
+  pieces = texts.flat_map(text => [Piece.free(text), Piece.protected("")])
+  for budget in -1..10 {
+    expect outcome(() => device.fit_pieces(pieces, budget))
+      == outcome(() => device.fit(texts.join(""), budget))
+  }
 }

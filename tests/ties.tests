@@ -1,11 +1,13 @@
 // Holds `fit` to the tie rule in NOTES.md, with a model that ranks versions as that rule reads.
 
-import fitter { Alphabet, Fitted, Fitter, Substitution }
+import fitter { Alphabet, FitError, Fitted, Fitter, Scoped, Substitution }
 import random
+import ./spans { Link, Span, random_pieces, random_scopes, unscoped }
 
-// The device takes "a", "b" and "c" in one unit, and "€" in two.
-const allowed: List<Text> = ["a", "b", "c", "€"]
-const symbols: List<Text> = allowed + ["w", "x", "y", "z"]
+// The device takes "a", "-" and "c" in one unit, and "€" in two. Half the symbols are letters.
+const alphabet = Alphabet.new("a-c", wide: "€")
+const allowed: List<Text> = ["a", "-", "c", "€"]
+const symbols: List<Text> = allowed + ["w", "#", "y", "%"]
 
 // `chain` is the number of substitutions in the longest chain. `choices` says what was done at each
 // place in the text, in such a way that the smaller of two lists wins a tie.
@@ -35,24 +37,25 @@ fn joined(head: Version, tail: Version) -> Version {
 }
 
 // Returns the best version of each width and length of chain. `used` is the chain that led to this
-// text. None is used twice, since leaving out the cycle is no wider, no dearer, and shorter.
-fn versions(substitutions: [Substitution], text: Str, used: [Int] = []) -> List<Version> {
-  if text.is_empty() {
-    return [Version { text, width: 0, penalty: 0, chain: 0, choices: [] }]
+// text. None has a needless cycle, since leaving that out is no wider, no dearer, and shorter.
+fn versions(listed: [Scoped], span: Span, used: [Link] = []) -> List<Version> {
+  if span.text.is_empty() {
+    return [Version { text: "", width: 0, penalty: 0, chain: 0, choices: [] }]
   }
 
   var all = List<Version>()
   for char in allowed {
-    rest = text.strip_prefix(char) else continue
-    for tail in versions(substitutions, rest, used) { all.push(joined(keeping(char), tail)) }
+    rest = span.without(char) else continue
+    for tail in versions(listed, rest, used) { all.push(joined(keeping(char), tail)) }
   }
 
-  for index, substitution in substitutions {
-    rest = text.strip_prefix(substitution.from) else continue
-    if used.has(index) { continue }
-    tails = versions(substitutions, rest, used)
-    for replacement in versions(substitutions, substitution.to, used + [index]) {
-      head = replacing(index, substitution.penalty, replacement)
+  for index, entry in listed {
+    (inner, rest) = span.replaced(entry) else continue
+    link = Link { index, before: inner.before, after: inner.after }
+    if link.repeats(used, listed) { continue }
+    tails = versions(listed, rest, used)
+    for replacement in versions(listed, inner, used + [link]) {
+      head = replacing(index, unscoped(entry).penalty, replacement)
       for tail in tails { all.push(joined(head, tail)) }
     }
   }
@@ -62,17 +65,30 @@ fn versions(substitutions: [Substitution], text: Str, used: [Int] = []) -> List<
   all
 }
 
+// Tries the text and the table as they are, and then with some whole words and protected pieces.
+fn compare_both(edit rng: random.Rng, substitutions: [Substitution], text: Str) {
+  plain = Fitter.new(alphabet, substitutions)
+  compare(
+    substitutions.map(each => Scoped.anywhere(each)),
+    Span { text },
+    budget => plain.fit(text, budget),
+  )
+
+  listed = random_scopes(edit rng, substitutions)
+  pieces = random_pieces(edit rng, text)
+  scoped = Fitter.with_scopes(alphabet, listed)
+  compare(listed, Span.of(pieces), budget => scoped.fit_pieces(pieces, budget))
+}
+
 // Tries each budget that could matter.
-fn compare(substitutions: [Substitution], text: Str) {
-  device = Fitter.new(Alphabet.new("abc", wide: "€"), substitutions)
-  all = versions(substitutions, text)
+fn compare(listed: [Scoped], span: Span, fit: fn(Int) -> Fitted fails FitError) {
+  all = versions(listed, span)
   cheapest = all.min_by(each => (each.penalty, each.width)) else return
   for budget in 0..=cheapest.width {
     fitting = all.filter(each => each.width <= budget)
     winner = fitting.min_by(each => (each.penalty, each.width, each.choices[..])) else continue
-    if fits_as_it_is(text, budget) { continue }
-    expect device.fit(text, budget)
-      == Fitted { text: winner.text, width: winner.width, penalty: winner.penalty }
+    if fits_as_it_is(span.text, budget) { continue }
+    expect fit(budget) == Fitted { text: winner.text, width: winner.width, penalty: winner.penalty }
   }
 }
 
@@ -97,11 +113,11 @@ test "it picks the model's winner in tables with cycles, many of them free" (see
       substitutions.push(Substitution { from, to, penalty: rng.below(2) })
     }
 
-    compare(substitutions, random_text(edit rng, symbols, 1 + rng.below(5)))
+    compare_both(edit rng, substitutions, random_text(edit rng, symbols, 1 + rng.below(5)))
   }
 }
 
-// Each symbol has several ways to become earlier ones, so every text can be written.
+// Each symbol has several ways to become earlier ones, so every plain text can be written.
 test "it picks the model's winner where chains are long and offer trades" (seed: u64) {
   var rng = random.new(seed)
   for _ in 0..10 {
@@ -114,6 +130,6 @@ test "it picks the model's winner where chains are long and offer trades" (seed:
     }
 
     rng.shuffle(edit substitutions)
-    compare(substitutions, random_text(edit rng, symbols[2..], 1 + rng.below(6)))
+    compare_both(edit rng, substitutions, random_text(edit rng, symbols[2..], 1 + rng.below(6)))
   }
 }

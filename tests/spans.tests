@@ -1,0 +1,88 @@
+// Where a substitution may apply, as NOTES.md words it. Both models use this.
+
+import fitter { Piece, Scoped, Substitution }
+import random
+
+// Some text, its neighbours, and which of its characters are protected. A space stands for the
+// start or the end of the whole text.
+pub data Span { before: Char = ' ', text: Text, after: Char = ' ', protected: List<Bool> = [] }
+
+// A substitution that a chain has used, and the neighbours that it had.
+pub data Link { index: Int, before: Char, after: Char }
+
+// These are all the word characters among the models' symbols.
+fn is_word(char: Char) -> Bool { char is 'a'..='z' | 'é' }
+
+pub fn unscoped(entry: Scoped) -> Substitution {
+  match entry {
+    :anywhere(substitution) | :whole_word(substitution) => substitution
+  }
+}
+
+pub fn Span.of(pieces: [Piece]) -> Span {
+  var span = Span { text: "" }
+  for piece in pieces {
+    (text, is_protected) = match piece {
+      :free(text) => (text, false)
+      :protected(text) => (text, true)
+    }
+
+    span.text.add(text)
+    span.protected.grow_by(text.char_count(), is_protected)
+  }
+
+  span
+}
+
+// What's left of the span, if it starts with this.
+pub fn Span.without(self, start: Str) -> Span? {
+  text = try @text.strip_prefix(start)
+  protected = @protected[min(start.char_count(), @protected.size)..]
+  Span { before: try start.chars.last(), text, after: @after, protected }
+}
+
+// The replacement and what's left of the span, if the substitution may be used at its start.
+pub fn Span.replaced(self, entry: Scoped) -> (Span, Span)? {
+  Substitution { from, to, penalty: _ } = unscoped(entry)
+  rest = try @without(from)
+  after = rest.text.chars.first() else @after
+  if @protected.first_items(from.char_count()).has(true) { return none }
+  if entry is :whole_word(_) and (is_word(@before) or is_word(after)) { return none }
+  (Span { before: @before, text: to, after }, rest)
+}
+
+// Whether the chain has used this substitution already, with no word character that this use lacks.
+// All that this use can lead to was open to that one, so the cycle between them can be left out.
+pub fn Link.repeats(self, chain: [Link], listed: [Scoped]) -> Bool {
+  if listed.all(entry => entry is :anywhere(_)) {
+    return chain.any(earlier => earlier.index == @index)
+  }
+
+  chain.any(earlier => {
+    earlier.index == @index
+      and (is_word(@before) or not is_word(earlier.before))
+      and (is_word(@after) or not is_word(earlier.after))
+  })
+}
+
+// Marks about one substitution in three as whole-word.
+pub fn random_scopes(edit rng: random.Rng, substitutions: [Substitution]) -> List<Scoped> {
+  substitutions.map(each => if rng.below(3) == 0 {
+    Scoped.whole_word(each)
+  } else {
+    Scoped.anywhere(each)
+  })
+}
+
+// Cuts the text into pieces, some of them empty, and protects about one in five.
+pub fn random_pieces(edit rng: random.Rng, text: Str) -> List<Piece> {
+  var pieces = List<Piece>(), rest = text.char_list()
+  while not rest.is_empty() {
+    size = min(rng.below(3), rest.size)
+    piece = Text.from_chars(rest[..size])
+    pieces.push(if rng.below(5) == 0 { :protected(piece) } else { :free(piece) })
+    rest.remove_range(0, size)
+  }
+
+  pieces
+}
