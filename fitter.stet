@@ -137,6 +137,47 @@ pub fn Fitter.fit(self, text: Str, budget: Int) -> Fitted fails FitError {
 // Like `fit`, for the text that the pieces make when they're joined. Each protected piece comes out
 // exactly as it went in.
 pub fn Fitter.fit_pieces(self, pieces: [Piece], budget: Int) -> Fitted fails FitError {
+  spec joined = passages.join(pieces)
+  spec original = Passage { chars: joined.0, protected: joined.1 }
+
+  // The output uses only allowed characters, and never exceeds the budget.
+  claim if succeeds {
+    @alphabet.measure(result.text) == result.width and result.width <= budget
+  }
+
+  // It comes from the text by listed substitutions, and its penalty is the sum of theirs.
+  claim if succeeds {
+    any plan: Plan {
+      @can_write(original, plan)
+        and result.text.char_list() == plan.output(@book.rules, original.chars, 0)
+        and result.penalty == plan.penalty(@book.rules)
+    }
+  }
+
+  // No other choice fits with a lower total penalty.
+  claim if succeeds { @costs_at_least(original, budget, result.penalty) }
+
+  // Text that's already allowed and within the budget comes back unchanged. Of any other, no
+  // version with so low a penalty is narrower.
+  claim if @alphabet.allows(original.chars) and @alphabet.width(original.chars) <= budget {
+    succeeds and result.text.char_list() == original.chars and result.penalty == 0
+  } else if succeeds {
+    @is_narrowest(original, result.penalty, result.width)
+  }
+
+  // Each failure tells the truth.
+  claim if fails :too_long(smallest) { smallest > budget and @needs_exactly(original, smallest) }
+  claim if fails :unwritable(found) { @is_unwritable(original) and @is_stopped_by(original, found) }
+  claim if fails :overflow {
+    not @is_unwritable(original)
+      and (@needs_at_least(original, too_large)
+        or (not @needs_at_least(original, budget + 1)
+          and @costs_at_least(original, budget, too_large)))
+  }
+
+  claim never panics
+  claim terminates
+
   (chars, protected) = passages.join(pieces)
   @fit_marked(Text.from_chars(chars), protected, budget)
 }

@@ -35,7 +35,7 @@ pub data Passage {
 }
 
 // Returns the neighbours of the characters in this range.
-pub fn Passage.edges_of(self, start: Size, end: Size) -> Edges {
+pub fn Passage.edges_of(self, start: Size, end: Int) -> Edges {
   Edges {
     word_before: if @chars.get(start - 1) is some(char) {
       is_word_char(char)
@@ -47,7 +47,9 @@ pub fn Passage.edges_of(self, start: Size, end: Size) -> Edges {
 }
 
 // Whether none of the characters in this range is protected.
-pub fn Passage.is_free(self, start: Size, end: Size) -> Bool {
+pub fn Passage.is_free(self, start: Size, end: Int) -> Bool {
+  claim result == every at in start..end { @protected.get(at) != true }
+
   for at in start..min(end, @protected.size) {
     if @protected[at] { return false }
   }
@@ -61,10 +63,24 @@ pub spec fn Passage.up_to(self, end: Int) -> Passage {
   Passage { chars: @chars[..end], protected: @protected, edges: @edges_of(0, end) }
 }
 
+pub spec fn chars_of(pieces: [Piece]) -> [Char] {
+  pieces.flat_map(piece => piece.text().char_list())
+}
+
+pub spec fn flags_of(pieces: [Piece]) -> [Bool] {
+  pieces.flat_map(piece => piece.text().char_list().map(_ => piece is :protected(_)))
+}
+
 // Returns the characters of all the pieces, and whether each is protected.
 pub fn join(pieces: [Piece]) -> (List<Char>, List<Bool>) {
+  claim result.0 == chars_of(pieces) and result.1 == flags_of(pieces)
+  claim never panics
+  claim terminates
+
   var chars = List<Char>(), protected = List<Bool>()
-  for piece in pieces {
+  for done, piece in pieces {
+    invariant chars == chars_of(pieces[..done]) and protected == flags_of(pieces[..done])
+
     added = piece.text().char_list()
     chars.extend(added)
     protected.grow_by(added.size, piece is :protected(_))

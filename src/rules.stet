@@ -47,6 +47,8 @@ pub data Rule { from: List<Char>, to: List<Char>, penalty: Amount, is_whole_word
 pub data Use { rule: Size, edges: Edges }
 
 pub fn Use.replacement(self, rules: [Rule]) -> Passage {
+  proved require @rule < rules.size
+
   Passage { chars: rules[@rule].to, edges: @edges }
 }
 
