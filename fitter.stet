@@ -7,6 +7,7 @@ import ./src/alphabet as alphabets
 import ./src/frontiers { Candidate, too_large }
 import ./src/passages { Passage }
 import ./src/plans { Plan }
+import ./src/promises { keeps_words_whole, permitted_exactly }
 import ./src/rules { Rulebook }
 import ./src/search { obstacle, search }
 
@@ -99,9 +100,11 @@ pub fn Fitter.fit(self, text: Str, budget: Int) -> Fitted fails FitError {
   }
 
   // It comes from the text by listed substitutions, and its penalty is the sum of theirs.
+  // No step of that uses a whole-word substitution next to a word character.
   claim if succeeds {
     any plan: Plan {
       @can_write(original, plan)
+        and keeps_words_whole(@book.rules, none, original.chars, none, plan)
         and result.text.char_list() == plan.output(@book.rules, original.chars, 0)
         and result.penalty == plan.penalty(@book.rules)
     }
@@ -146,9 +149,11 @@ pub fn Fitter.fit_pieces(self, pieces: [Piece], budget: Int) -> Fitted fails Fit
   }
 
   // It comes from the text by listed substitutions, and its penalty is the sum of theirs.
+  // No step of that uses a whole-word substitution next to a word character.
   claim if succeeds {
     any plan: Plan {
       @can_write(original, plan)
+        and keeps_words_whole(@book.rules, none, original.chars, none, plan)
         and result.text.char_list() == plan.output(@book.rules, original.chars, 0)
         and result.penalty == plan.penalty(@book.rules)
     }
@@ -196,6 +201,7 @@ fn Fitter.fit_marked(self, text: Str, protected: [Bool], budget: Int) -> Fitted 
   best = @choose(Passage { chars, protected }, min(budget, too_large - 1))
   if best.cost.penalty == too_large { fail :overflow }
 
+  proof permitted_exactly(@book.rules, none, original, none, best.plan)
   output = Text.from_chars(plans.apply(@book.rules, chars, best.plan))
   Fitted { text: output, width: best.cost.width, penalty: best.cost.penalty }
 }
