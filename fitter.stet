@@ -7,7 +7,7 @@ import ./src/alphabet as alphabets
 import ./src/frontiers { Candidate, too_large }
 import ./src/passages { Passage }
 import ./src/plans { Plan }
-import ./src/promises { keeps_words_whole, permitted_exactly }
+import ./src/promises { keeps_pieces, keeps_words_whole, permitted_exactly, pieces_are_kept }
 import ./src/rules { Rulebook }
 import ./src/search { obstacle, search }
 
@@ -149,11 +149,13 @@ pub fn Fitter.fit_pieces(self, pieces: [Piece], budget: Int) -> Fitted fails Fit
   }
 
   // It comes from the text by listed substitutions, and its penalty is the sum of theirs.
-  // No step of that uses a whole-word substitution next to a word character.
+  // No step of that uses a whole-word substitution next to a word character, and each protected
+  // piece comes out as it was given, in its place.
   claim if succeeds {
     any plan: Plan {
       @can_write(original, plan)
         and keeps_words_whole(@book.rules, none, original.chars, none, plan)
+        and keeps_pieces(@book.rules, pieces, plan)
         and result.text.char_list() == plan.output(@book.rules, original.chars, 0)
         and result.penalty == plan.penalty(@book.rules)
     }
@@ -184,6 +186,12 @@ pub fn Fitter.fit_pieces(self, pieces: [Piece], budget: Int) -> Fitted fails Fit
   claim terminates
 
   (chars, protected) = passages.join(pieces)
+  prove every plan: Plan {
+    if @can_write(original, plan) { keeps_pieces(@book.rules, pieces, plan) }
+  } by {
+    pieces_are_kept(@book.rules, pieces, original, plan)
+  }
+
   @fit_marked(Text.from_chars(chars), protected, budget)
 }
 

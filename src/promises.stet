@@ -2,8 +2,8 @@
 // proves that `Plan.is_permitted` keeps those promises. It shares no test of a match's place with
 // the search, so a slip there makes these proofs fail.
 
-import ./passages { Passage, is_word_char }
-import ./plans { Plan }
+import ./passages { Edges, Passage, Piece, chars_of, flags_of, is_word_char }
+import ./plans { Change, Plan }
 import ./rules { Rule, matches, minds_neighbours }
 
 spec fn is_word(neighbour: Char?) -> Bool { neighbour is some(char) and is_word_char(char) }
@@ -65,4 +65,113 @@ pub proof fn permitted_exactly(
 
 proof fn nothing_to_spare(rules: [Rule], before: Char?, text: [Char], after: Char?, plan: Plan) {
   claim if keeps_words_whole(rules, before, text, after, plan) { spares(rules, [], plan) }
+}
+
+// Whether each protected piece is in the output as it was given, between what the plan makes of the
+// text before it and what it makes of the text after it. An empty piece has no place.
+pub spec fn keeps_pieces(rules: [Rule], pieces: [Piece], plan: Plan) -> Bool {
+  every index in 0..pieces.size { keeps_piece(rules, pieces, index, plan) }
+}
+
+spec fn keeps_piece(rules: [Rule], pieces: [Piece], index: Int, plan: Plan) -> Bool {
+  if not (0 <= index < pieces.size) { return false }
+  :protected(piece) = pieces[index] else return true
+  piece.char_list().size == 0
+    or keeps_at(rules, chars_of(pieces), 0, chars_of(pieces[..index]).size, piece.char_list(), plan)
+}
+
+// The same for one piece at `at`, in the output for the text from `start` on.
+spec fn keeps_at(
+  rules: [Rule],
+  text: [Char],
+  start: Int,
+  at: Int,
+  piece: [Char],
+  plan: Plan,
+) -> Bool {
+  head = changes_before(plan, at)
+  tail = changes_from(plan, at)
+  0 <= at <= text.size
+    and head.is_valid(rules, text[..at], start)
+    and tail.is_valid(rules, text, at + piece.size)
+    and plan.output(rules, text, start)
+      == head.output(rules, text[..at], start) + piece + tail.output(rules, text, at + piece.size)
+}
+
+spec fn changes_before(plan: Plan, at: Int) -> Plan {
+  :changed(change) = plan else return :unchanged
+  if change.at >= at { return :unchanged }
+  :changed(Frozen.of(Change {
+    at: change.at,
+    rule: change.rule,
+    inner: change.inner,
+    leaves_nothing: change.leaves_nothing,
+    rest: changes_before(change.rest, at),
+  }))
+}
+
+spec fn changes_from(plan: Plan, at: Int) -> Plan {
+  if plan is :changed(change) and change.at < at { changes_from(change.rest, at) } else { plan }
+}
+
+// No change overlaps a run of protected characters, so each is before it or after it. This is by
+// induction on the plan.
+proof fn splitting(
+  rules: [Rule],
+  text: [Char],
+  protected: [Bool],
+  start: Int,
+  at: Int,
+  end: Int,
+  plan: Plan,
+) {
+  require 0 <= start <= at < end <= text.size
+  require every i in at..end { protected.get(i) == true }
+  require plan.is_valid(rules, text, start), spares(rules, protected, plan)
+  claim keeps_at(rules, text, start, at, text[at..end], plan)
+
+  if plan is :changed(change) {
+    next = change.at + rules[change.rule].from.size
+    if change.at < at {
+      prove protected.get(at) == true
+      prove next <= at
+      splitting(rules, text, protected, next, at, end, change.rest)
+    } else {
+      prove protected.get(change.at) != true
+      prove change.at >= end
+    }
+  }
+}
+
+proof fn keeping_a_piece(rules: [Rule], pieces: [Piece], index: Int, plan: Plan) {
+  require 0 <= index < pieces.size
+  require plan.is_valid(rules, chars_of(pieces), 0), spares(rules, flags_of(pieces), plan)
+  claim keeps_piece(rules, pieces, index, plan)
+
+  if pieces[index] is :protected(piece) and piece.char_list().size > 0 {
+    at = chars_of(pieces[..index]).size
+    end = at + piece.char_list().size
+    prove pieces == pieces[..index] + [pieces[index]] + pieces[index + 1..]
+    prove chars_of(pieces)
+      == chars_of(pieces[..index]) + piece.char_list() + chars_of(pieces[index + 1..])
+    prove flags_of(pieces)
+      == flags_of(pieces[..index]) + flags_of([pieces[index]]) + flags_of(pieces[index + 1..])
+    a_flag_each(pieces[..index])
+    prove chars_of(pieces)[at..end] == piece.char_list()
+    splitting(rules, chars_of(pieces), flags_of(pieces), 0, at, end, plan)
+  }
+}
+
+proof fn a_flag_each(pieces: [Piece]) { claim flags_of(pieces).size == chars_of(pieces).size }
+
+// A plan that's permitted for the joined pieces keeps the protected ones.
+pub proof fn pieces_are_kept(rules: [Rule], pieces: [Piece], text: Passage, plan: Plan) {
+  require text.chars == chars_of(pieces), text.protected == flags_of(pieces), text.edges == Edges {}
+  require plan.is_valid(rules, text.chars, 0), plan.is_permitted(rules, text)
+  claim keeps_pieces(rules, pieces, plan)
+
+  permitted_exactly(rules, none, text, none, plan)
+  prove every index in 0..pieces.size { keeps_piece(rules, pieces, index, plan) } by {
+    keeping_a_piece(rules, pieces, index, plan)
+  }
 }
