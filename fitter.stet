@@ -5,7 +5,7 @@ pub module
 
 import ./src/alphabet as alphabets
 import ./src/frontiers { Candidate, too_large }
-import ./src/passages { Passage }
+import ./src/passages { Passage, chars_of, flags_of }
 import ./src/plans { Plan }
 import ./src/promises { keeps_pieces, keeps_words_whole, permitted_exactly, pieces_are_kept }
 import ./src/rules { Rulebook }
@@ -140,8 +140,7 @@ pub fn Fitter.fit(self, text: Str, budget: Int) -> Fitted fails FitError {
 // Like `fit`, for the text that the pieces make when they're joined. Each protected piece comes out
 // exactly as it went in.
 pub fn Fitter.fit_pieces(self, pieces: [Piece], budget: Int) -> Fitted fails FitError {
-  spec joined = passages.join(pieces)
-  spec original = Passage { chars: joined.0, protected: joined.1 }
+  spec original = Passage { chars: chars_of(pieces), protected: flags_of(pieces) }
 
   // The output uses only allowed characters, and never exceeds the budget.
   claim if succeeds {
