@@ -130,10 +130,12 @@ pub fn merge(goal: Goal, known: [Candidate], step: Step, rests: [Candidate]) -> 
   step_cost = step.cost()
   var merged = List<Candidate>(), next: Size = 0
   for at, rest in rests {
+    // The known plans that have been offered are covered.
     invariant every i in 0..next { goal.is_met(merged, known[i].cost) }
 
     cost = step_cost.plus(rest.cost)
     while next < known.size and not goal.prefers(cost, known[next].cost) {
+      // So are the new ones.
       invariant every i in 0..at { goal.is_met(merged, step_cost.plus(rests[i].cost)) }
 
       if improves(goal, merged, known[next].cost) { merged.push(known[next]) }

@@ -78,9 +78,7 @@ pub fn join(pieces: [Piece]) -> (List<Char>, List<Bool>) {
   claim terminates
 
   var chars = List<Char>(), protected = List<Bool>()
-  for done, piece in pieces {
-    invariant chars == chars_of(pieces[..done]) and protected == flags_of(pieces[..done])
-
+  for piece in pieces {
     added = piece.text().char_list()
     chars.extend(added)
     protected.grow_by(added.size, piece is :protected(_))

@@ -130,16 +130,9 @@ proof fn splitting(
   require plan.is_valid(rules, text, start), spares(rules, protected, plan)
   claim keeps_at(rules, text, start, at, text[at..end], plan)
 
-  if plan is :changed(change) {
+  if plan is :changed(change) and change.at < at {
     next = change.at + rules[change.rule].from.size
-    if change.at < at {
-      prove protected.get(at) == true
-      prove next <= at
-      splitting(rules, text, protected, next, at, end, change.rest)
-    } else {
-      prove protected.get(change.at) != true
-      prove change.at >= end
-    }
+    splitting(rules, text, protected, next, at, end, change.rest)
   }
 }
 
@@ -152,12 +145,7 @@ proof fn keeping_a_piece(rules: [Rule], pieces: [Piece], index: Int, plan: Plan)
     at = chars_of(pieces[..index]).size
     end = at + piece.char_list().size
     prove pieces == pieces[..index] + [pieces[index]] + pieces[index + 1..]
-    prove chars_of(pieces)
-      == chars_of(pieces[..index]) + piece.char_list() + chars_of(pieces[index + 1..])
-    prove flags_of(pieces)
-      == flags_of(pieces[..index]) + flags_of([pieces[index]]) + flags_of(pieces[index + 1..])
     a_flag_each(pieces[..index])
-    prove chars_of(pieces)[at..end] == piece.char_list()
     splitting(rules, chars_of(pieces), flags_of(pieces), 0, at, end, plan)
   }
 }

@@ -268,6 +268,7 @@ fn frontier_at(
 
   found = book.matches_at(text, at)
   for done, index in found {
+    // Each plan so far is real, and each rule so far has been tried.
     invariant is_sound(alphabet, book.rules, goal, text, at, frontier)
     invariant every i in 0..done {
       has_tried_rule(book.rules, goal, expansions, text, at, suffixes, found[i], frontier)
@@ -346,6 +347,8 @@ pub fn obstacle(alphabet: Alphabet, book: Rulebook, text: Passage) -> Size {
     found = book.matches_at(text, at)
     for done, index in found {
       invariant alphabet.width_of(char) is none or is_reached[at + 1]
+
+      // A position is only marked if the text can be written up to it.
       invariant every end in 0..=text.chars.size {
         if is_reached[end] { is_writable(alphabet, book.rules, text.up_to(end)) }
       }
