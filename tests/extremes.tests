@@ -1,6 +1,6 @@
 // Tables and texts at sizes that random tests don't reach.
 
-import fitter { Alphabet, Fitted, Fitter, Substitution }
+import fitter { Alphabet, Fitted, Fitter, Piece, Scoped, Substitution }
 
 const alphabet = Alphabet.new("ab ")
 
@@ -72,4 +72,21 @@ test "a page of text is fitted when every word offers a trade" {
   device = Fitter.new(alphabet, chain(0, 1, [("a", 2), ("bb", 1)]))
   page = device.fit("{symbol(0)} ".repeat(1000), 2400)
   expect page.width == 2400 and page.penalty == 400 + 600 * 2 and page.text.count("bb") == 400
+}
+
+test "a very long chain keeps the neighbours of the text that it started from" {
+  listed = chain(20_000, 1, [("bb", 1)]).map(each => Scoped.anywhere(each))
+  short = Scoped.whole_word(Substitution { from: "bb", to: "b", penalty: 0 })
+  device = Fitter.with_scopes(alphabet, listed + [short])
+  top = symbol(20_000)
+  expect device.fit("{top} a{top} {top}a a{top}a", 99).text == "b abb bba abba"
+}
+
+test "a long list of pieces is quick when the budget forces no trade" {
+  device =
+    Fitter.with_scopes(alphabet, [:whole_word(Substitution { from: "ab", to: "a", penalty: 0 })])
+  pieces =
+    List.filled(40_000, [Piece.free("ab abb "), Piece.protected("ab ")]).flat_map(pair => pair)
+  expect device.fit_pieces(pieces, 360_000).text == "a abb ab ".repeat(40_000)
+  expect device.fit_pieces(pieces, 359_999) fails :too_long(360_000)
 }
