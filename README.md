@@ -36,18 +36,58 @@ the text needs a budget of at least 6
 ```
 demo/main.stet is a longer example.
 
+## Keeping names and references intact
+Mark a substitution as whole-word, and "and" is left alone in "Sandra". Give the text as pieces, and
+a protected one, such as a payment reference, comes out exactly as it went in. Either can be used
+without the other.
+
+```stet
+import devices/fitter { Alphabet, Fitter, Piece, Substitution }
+
+const letters = "abcdefghijklmnopqrstuvwxyzABCDEFGHIJKLMNOPQRSTUVWXYZ"
+
+fn main() {
+  bank = Fitter.with_scopes(Alphabet.new(letters + "0123456789 .+"), [
+    :whole_word(Substitution { from: "and", to: "+", penalty: 2 }),
+    :whole_word(Substitution { from: "Invoice", to: "Inv.", penalty: 3 }),
+    :anywhere(Substitution { from: " ", to: "", penalty: 5 }),
+  ])
+
+  note: List<Piece> = [:free("Invoice "), :protected("2027 114"), :free(" Sandra and Roland")]
+  for budget in [34, 32, 29, 25, 24] {
+    fitted = bank.fit_pieces(note, budget) catch problem {
+      Console.print("{problem}")
+      continue
+    }
+
+    Console.print(fitted.text)
+  }
+}
+```
+```text
+Invoice 2027 114 Sandra and Roland
+Invoice 2027 114 Sandra + Roland
+Inv. 2027 114 Sandra + Roland
+Inv.2027 114Sandra+Roland
+the text needs a budget of at least 25
+```
+The spaces around the reference are free, so they can be dropped. Protect them too if it has to
+stand apart.
+
 ## Calls
 | Call | What it does |
 |-|-|
 | `Alphabet.new(narrow, wide)` | Lists the characters that take one unit, and any that take two. One that's in both takes two. |
 | `alphabet.measure(text)` | Returns the units that a text takes as it is, or none if it isn't allowed. `width_of(char)` does the same for one character. |
 | `Fitter.new(alphabet, substitutions)` | Makes a fitter, for any number of texts. It fails with `:empty_from(index)` or `:negative_penalty(index)` for a bad substitution. |
+| `Fitter.with_scopes(alphabet, listed)` | The same, for a list of `Scoped`, each `:anywhere(substitution)` or `:whole_word(substitution)`. |
 | `fitter.fit(text, budget)` | Returns `Fitted { text, width, penalty }`. For no limit, pass `Int.max_value()`. |
+| `fitter.fit_pieces(pieces, budget)` | The same, for a list of `Piece`, each `:free(text)` or `:protected(text)`. The text is the pieces joined, with nothing between them. |
 
-| `fit` fails with | When |
+| `fit` and `fit_pieces` fail with | When |
 |-|-|
 | `:too_long(smallest)` | Nothing fits. `smallest` is the smallest budget that would work. |
-| `:unwritable(Obstacle { char, position })` | No budget would work, because no substitutions get past this character. The position counts characters from 0. |
+| `:unwritable(Obstacle { char, position })` | No budget would work, because no substitutions get past this character. The position counts characters from 0, through all the pieces. |
 | `:overflow` | The least penalty, or the smallest budget, is 2^63 - 1 or more. So give a last resort a penalty such as a million, and not `Int.max_value()`. |
 
 ## How substitutions apply
@@ -61,7 +101,17 @@ demo/main.stet is a longer example.
   substitution with no penalty is used wherever it saves space. Give it a penalty to use it only when
   it's needed. NOTES.md says which version wins if they still tie.
 - Characters are Unicode code points, compared exactly. An "e" with a combining accent isn't "é", so
-  list both if your text may have both. A `from` matches inside words too.
+  list both if your text may have both.
+- An ordinary `from` matches inside words too. A whole-word one matches only where neither neighbour
+  is a Unicode letter, mark or decimal digit, whether or not the device allows it. So a whole-word
+  "&" matches in "A & B", and not in "AT&T".
+- Neighbours are read from the text as it was given, so dropping a space neither makes nor spoils a
+  whole word. Inside a replacement they're its own characters as listed, and at its ends they're
+  those of the text that it replaced. So a whole-word "EUR" to "E" can follow "€" to "EUR" in "6 €",
+  and not in "5€".
+- A match may run across free pieces, but never includes a protected character. Those count toward
+  the budget, and are neighbours like any others. One that the device doesn't allow makes the text
+  unwritable, even if it has a substitution. An empty piece has no effect.
 
 ## Speed
 With an ordinary table, a line or a message of 160 characters takes under a millisecond. If the least
@@ -77,36 +127,46 @@ Three things cost more:
   took 0.3 s, and one of 4,000 took 8 s. A table of 200 substitutions that was built to be slow took
   15 s at a budget of 160. With no budget, a few dozen that each double the text can fill any memory.
   So if the substitutions come from strangers, give a real budget, and limit the call's CPU time too
-  (`stet doc TASKS.limits`).
+  (`stet doc TASKS.limits`). If any substitution is whole-word, a chain may be searched up to four
+  times, once for each kind of neighbours that it has.
 
 ## What's proved
-For every alphabet, list of substitutions, text and budget:
+For every alphabet, list of substitutions, text or list of pieces, and budget:
 - The output uses only allowed characters, its width is as reported, and that's within the budget.
 - It comes from the text by listed substitutions, and its penalty is the sum of theirs.
+- Each protected piece is in the output exactly as it was given, between what the text before it
+  became and what the text after it became.
+- A whole-word substitution is never used next to a word character, at any step of a chain.
 - No other choice of substitutions fits with a lower total penalty.
 - Text that's already allowed and within the budget comes back unchanged. For any other text, no
   version with the same penalty is narrower.
-- `fit` fails only for the reason in the table. Some version takes exactly `smallest` units, and
-  none takes fewer.
-- An `Obstacle` names the character after the longest start of the text that can be written.
-- `Alphabet.new`, `measure`, `Fitter.new` and `fit` always finish and never panic, whatever cycles
-  the substitutions have.
-- `Fitter.new` refuses a list exactly when it has an empty `from` or a negative penalty, and names
-  the first such substitution.
+- A text is refused only for the reason in the table. Some version takes exactly `smallest` units,
+  and none takes fewer.
+- An `Obstacle` names the character after the longest start of the text that can be written, with
+  the neighbours that it has in the whole text.
+- `Alphabet.new`, `measure`, `Fitter.new`, `Fitter.with_scopes`, `fit` and `fit_pieces` always finish
+  and never panic, whatever cycles the substitutions have.
+- `Fitter.new` and `Fitter.with_scopes` refuse a list exactly when it has an empty `from` or a
+  negative penalty, and name the first such substitution.
 
 The proofs stop here:
 - "Finishes" isn't "finishes soon". No limit on time or memory is proved, and `fit` can run out of
   memory (see Speed).
 - A "choice" or a "version" is one that "How substitutions apply" allows, so one that needs a match
-  across the edge of a replacement doesn't count. The claims rest on how `Plan.is_valid`, `output`
-  and `penalty` in src/plans.stet define that.
+  across the edge of a replacement doesn't count. The claims rest on how `Plan.is_valid`,
+  `is_permitted`, `output` and `penalty` in src/plans.stet define that. src/promises.stet proves that
+  `is_permitted` rules out just what whole words and protected pieces do.
 - Counting stops at 2^63 - 1. A version that wide never fits. One with that much penalty gives
   `:overflow`, even at the budget that `:too_long` named.
 
 ## What's only tested
 - Which version wins a tie of both penalty and width. tests/ties.tests compares the exact text with a
   model of the rule in NOTES.md, on random tables with chains and free cycles, and texts of up to six
-  characters.
+  characters, with and without whole words and pieces.
 - That `Plan`'s definitions match "How substitutions apply". tests/model.tests compares `fit` with a
-  model that lists every version of a text without them, on 15,000 random tables.
+  model that lists every version of a text without them, on 15,000 random tables, and on 15,000 more
+  with whole words and pieces.
+- Which characters are word characters. src/passages.tests checks every code point against its
+  category in Stet's `unicode` package (Unicode 17).
+- That a list of free pieces gives the very same answer as the joined text.
 - The failures' messages, and that long chains, long cycles and long texts are quick.
