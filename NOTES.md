@@ -1,21 +1,25 @@
 # Notes
 
 ## Open questions about the spec
-None. The seven that were here are under "Decided by the owner".
+1. Should the catch-all replace a stray character in a protected piece? Its ticket says "any
+   character of the text", but rule 8 says that a protected piece comes out exactly as given. Rule 8
+   is kept, so that text is still refused, and a payment reference is never sent with a "?" in it.
 
 ## Rules that must always hold
-They hold for plain text and for pieces. A "choice" is one that rules 8 and 9 allow.
+They hold for plain text and for pieces. A "choice" is one that rules 8 to 10 allow.
 1. The device is never sent a character that it doesn't accept.
 2. The output never takes more units than the budget.
-3. The output is my text, changed only by substitutions that I listed, and its penalty is the sum
-   of theirs.
-4. No other choice of substitutions fits with a lower total penalty.
+3. The output is my text, changed only by substitutions that I listed and by my catch-all, and its
+   penalty is the sum of theirs.
+4. No other choice of substitutions, with the catch-all or without it, fits with a lower total
+   penalty.
 5. Text that's already allowed and within the budget comes back unchanged.
 6. Text is refused only if nothing fits. The smallest budget that I'm told would work, and one unit
    less wouldn't. (A total of 2^63 - 1 or more is refused as `:overflow`: see below.)
 7. I always get an answer, even if my substitutions form cycles.
 8. Every protected piece comes out exactly as I gave it, in its place, or the text is refused.
 9. A whole-word substitution is never used next to a word character, at any step of a chain.
+10. The catch-all never replaces a character that the device allows, at any step of a chain.
 
 ## Other rules
 - A word character is a Unicode letter, mark or decimal digit (L, M or Nd), whether or not the
@@ -26,11 +30,18 @@ They hold for plain text and for pieces. A "choice" is one that rules 8 and 9 al
 - Pieces are joined with nothing between them. A match may run across free pieces, and may not include
   a protected character. An empty piece has no effect, and an empty list is the empty text.
 - A protected piece counts toward the budget. If the device doesn't allow one of its characters, the
-  text is unwritable, even if a substitution for it is listed.
+  text is unwritable, even if a substitution for it is listed or there's a catch-all.
+- The catch-all is one more substitution, listed last. It matches any one character that the device
+  doesn't allow, whatever its neighbours, in the text or in a replacement. Its own replacement can be
+  rewritten, and has the neighbours of the character that it replaced.
+- A fitter has at most one catch-all. Giving it another replaces the first.
+- A catch-all is refused if its penalty is negative, or else for the first character of its
+  replacement that the device doesn't allow, even if that character has a substitution.
 - Unwritable text names the character after the longest start that can be written. Each start is
   judged with the neighbours that it has in the whole text, and positions count through all the pieces.
-- Programs that were written before whole words and pieces need no edits. So `Substitution` keeps
-  exactly its three fields, since a pattern that lists them wouldn't compile with a fourth.
+- Programs that were written before whole words, pieces or the catch-all need no edits. So
+  `Substitution` keeps exactly its three fields, since a pattern that lists them wouldn't compile with
+  a fourth. For the same reason, `Scoped` and `InvalidSubstitution` keep exactly their two cases.
 - If versions tie in both penalty and width, go through the text from its start. The first place that
   two of them treat differently decides, by the first of these that tells them apart:
   1. Keeping the character beats replacing it.
