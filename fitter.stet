@@ -16,6 +16,7 @@ pub type Substitution = rules.Substitution
 pub type Scoped = rules.Scoped
 pub type Piece = passages.Piece
 pub type InvalidSubstitution = rules.InvalidSubstitution
+pub type InvalidCatchAll = rules.InvalidCatchAll
 
 // A device's alphabet and substitutions. Make it once, and use it for any number of texts.
 pub type Fitter { alphabet: Alphabet, book: Rulebook }
@@ -87,6 +88,13 @@ pub fn Fitter.with_scopes(take alphabet: Alphabet, listed: [Scoped]) -> Fitter
   substitutions = listed.map(each => each.substitution())
   whole_words = listed.map(each => each is :whole_word(_))
   Fitter { alphabet, book: Rulebook.new(substitutions, whole_words) }
+}
+
+// Returns the fitter with a catch-all, in place of any that it had. That's one more substitution,
+// listed last, which replaces any one character that the device doesn't allow with `to`.
+pub fn Fitter.with_catch_all(take self, to: Str, penalty: Int) -> Fitter fails InvalidCatchAll {
+  @book.set_catch_all(@alphabet, to, penalty)
+  self
 }
 
 // Returns the version of the text with the least total penalty, of those that use only the alphabet

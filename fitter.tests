@@ -243,3 +243,93 @@ test "a bad substitution is named by its place in the list, whatever its scope" 
     anywhere("a", "", -1),
   ]) fails :negative_penalty(1)
 }
+
+// A device that also takes "?", and "[" and "]" in two units each.
+fn catching(to: Str, penalty: Int, listed: [Scoped] = []) -> Fitter {
+  Fitter.with_scopes(Alphabet.new(letters + "?", wide: "[]"), listed).with_catch_all(to, penalty)
+}
+
+test "a catch-all replaces a character that would have stopped the text" {
+  strict = Fitter.new(Alphabet.new(letters + "?", wide: "[]"), [
+    Substitution { from: "ü", to: "ue", penalty: 1 },
+  ])
+  text = "Danke 🙏 für alles"
+  expect strict.with_catch_all("?", 100).fit(text, 140) == fitted("Danke ? fuer alles", 18, 101)
+  expect strict.fit(text, 140) fails :unwritable(Obstacle { char: '🙏', position: 6 })
+}
+
+test "a catch-all is one more choice for a character that has a substitution" {
+  bank = catching("?", 100, [anywhere("ü", "ue", 1)])
+  expect bank.fit("Müller", 7) == fitted("Mueller", 7, 1)
+  expect bank.fit("Müller", 6) == fitted("M?ller", 6, 100)
+  expect bank.fit("Müller", 5) fails :too_long(6)
+}
+
+test "an empty catch-all deletes stray characters, and no others" {
+  bank = catching("", 10)
+  expect bank.fit("a#b;c", 3) == fitted("abc", 3, 20)
+  expect bank.fit(each("a#b;c", "abc"), 2) fails :too_long(3)
+}
+
+test "a catch-all leaves a wide character alone, even in a replacement" {
+  bank = catching("?", 0, [anywhere("(", "[", 0)])
+  expect bank.fit("[", 1) fails :too_long(2)
+  expect catching("?", 5, [anywhere("abc", "[", 1)]).fit("abc", 1) fails :too_long(2)
+  expect bank.fit("[(", 3) == fitted("[?", 3, 0)
+}
+
+test "a catch-all's replacement can be rewritten" {
+  bank = catching("[?]", 10, [anywhere("[?]", "?", 3)])
+  expect bank.fit("a#", 6) == fitted("a[?]", 6, 10)
+  expect bank.fit("a#", 5) == fitted("a?", 2, 13)
+  expect bank.fit("a#", 1) fails :too_long(2)
+}
+
+test "a catch-all loses a tie, and replaces one code point at a time" {
+  bank = catching("?", 5, [anywhere("#", "+", 5), anywhere(";", ".", 6)])
+  expect bank.fit("#;", 2) == fitted("+?", 2, 10)
+  expect bank.fit("\u{1F44D}\u{1F3FD}", 2) == fitted("??", 2, 10)
+}
+
+test "a catch-all replaces a character that a replacement brings in" {
+  bank = catching("?", 100, [anywhere("Nummer", "№", 1)])
+  expect bank.fit("Nummer 5", 8) == fitted("Nummer 5", 8, 0)
+  expect bank.fit("Nummer 5", 7) == fitted("? 5", 3, 101)
+  expect bank.fit("Nummer 5", 2) fails :too_long(3)
+}
+
+test "a catch-all works with pieces, and makes no whole word" {
+  bank = catching("?", 100, [word("and", "+", 2)])
+  pieces: List<Piece> = [:free("Łand and "), :protected("2027 114"), :free(" #")]
+  expect bank.fit_pieces(pieces, 19) == fitted("?and and 2027 114 ?", 19, 200)
+  expect bank.fit_pieces(pieces, 17) == fitted("?and + 2027 114 ?", 17, 202)
+  expect bank.fit_pieces(pieces, 16) fails :too_long(17)
+}
+
+test "a catch-all's replacement has the neighbours of the character that it replaced" {
+  expect catching("[?]", 1, [word("[?]", "?", 0)]).fit("# a# #a", 99)
+    == fitted("? a[?] [?]a", 15, 3)
+}
+
+test "a catch-all doesn't touch a protected piece" {
+  expect catching(each("?", ""), 1)
+    .fit_pieces([:free("# "), :protected("20#7")], each(0, 99)) fails :unwritable(Obstacle {
+      char: '#',
+      position: 4,
+    })
+}
+
+test "a second catch-all takes the place of the first" {
+  bank = catching("?", 1, [anywhere("ü", "ue", 1)]).with_catch_all("..", 7)
+  expect bank.fit("ü#", 9) == fitted("ue..", 4, 8)
+  expect bank.fit("ü#", 3) fails :too_long(4)
+}
+
+test "a bad catch-all is refused, with the reason" {
+  expect catching("*", 1) fails :not_allowed('*')
+  expect catching("?*#", 1, [anywhere("*", "+", 1)]) fails :not_allowed('*')
+  expect catching(each("?", "*"), -1) fails InvalidCatchAll.negative_penalty
+  expect "{InvalidCatchAll.negative_penalty}" == "the catch-all has a negative penalty"
+  expect "{InvalidCatchAll.not_allowed('*')}"
+    == "the catch-all has U+002A, which isn't in the alphabet"
+}

@@ -52,7 +52,7 @@ spec fn has_followed(
 ) -> Bool {
   if applies(rules, index, text, at)
       and is_writable(alphabet, rules, use_at(rules, index, text, at).replacement(rules)) {
-    is_reached.get(at + rules[index].from.size) == true
+    is_reached.get(at + rules[index].from.size()) == true
   } else {
     true
   }
@@ -91,7 +91,7 @@ proof fn plan_reaches(
   decreases end - start
 
   if plan is :changed(change) and change.at == start {
-    next = start + rules[change.rule].from.size
+    next = start + rules[change.rule].from.size()
     plan_reaches(alphabet, rules, text, is_reached, next, end, change.rest)
   } else if start < end {
     plan_reaches(alphabet, rules, text, is_reached, start + 1, end, plan)
@@ -130,7 +130,7 @@ proof fn joining(
       alphabet,
       rules,
       text,
-      start + rules[change.rule].from.size,
+      start + rules[change.rule].from.size(),
       middle,
       change.rest,
       second,
@@ -170,9 +170,9 @@ proof fn extending_by_rule(
 ) {
   require applies(rules, index, text, at), is_writable(alphabet, rules, text.up_to(at))
   require is_writable(alphabet, rules, use_at(rules, index, text, at).replacement(rules))
-  claim is_writable(alphabet, rules, text.up_to(at + rules[index].from.size))
+  claim is_writable(alphabet, rules, text.up_to(at + rules[index].from.size()))
 
-  longer = text.up_to(at + rules[index].from.size)
+  longer = text.up_to(at + rules[index].from.size())
   prove every inner: Plan {
     if inner.writes(alphabet, rules, use_at(rules, index, text, at).replacement(rules), 0) {
       is_writable(alphabet, rules, longer)

@@ -109,7 +109,7 @@ proof fn finds_a_part(
   if plan is :changed(change) {
     use = change.use_in(rules, text)
     replacement = use.replacement(rules)
-    end = change.at + rules[change.rule].from.size
+    end = change.at + rules[change.rule].from.size()
     whole = cost_of(alphabet, rules, text, start, plan)
     inner = cost_of(alphabet, rules, replacement, 0, change.inner)
     rest = cost_of(alphabet, rules, text, end, change.rest)

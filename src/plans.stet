@@ -35,7 +35,7 @@ pub spec fn Plan.is_valid(self, rules: [Rule], text: [Char], start: Int) -> Bool
   if not (0 <= start <= change.at and matches(rules, change.rule, text, change.at)) { return false }
   rule = rules[change.rule]
   change.inner.is_valid(rules, rule.to, 0)
-    and change.rest.is_valid(rules, text, change.at + rule.from.size)
+    and change.rest.is_valid(rules, text, change.at + rule.from.size())
     and (not change.leaves_nothing or change.inner.output(rules, rule.to, 0).size == 0)
 }
 
@@ -55,7 +55,7 @@ pub spec fn Plan.output(self, rules: [Rule], text: [Char], start: Int) -> [Char]
   rule = rules[change.rule]
   text[start..change.at]
     + change.inner.output(rules, rule.to, 0)
-    + change.rest.output(rules, text, change.at + rule.from.size)
+    + change.rest.output(rules, text, change.at + rule.from.size())
 }
 
 // The sum of the penalties of every rule that a valid plan uses, each time that it uses it.
@@ -105,7 +105,12 @@ pub fn apply(rules: [Rule], text: [Char], plan: Plan) -> List<Char> {
       :changed(change) => {
         rule = rules[change.rule]
         written.extend(part.text[part.start..change.at])
-        pending.push(Part { text: part.text, start: change.at + rule.from.size, plan: change.rest })
+        pending.push(Part {
+          text: part.text,
+          start: change.at + rule.from.size(),
+          plan: change.rest,
+        })
+
         if not change.leaves_nothing {
           pending.push(Part { text: rule.to, start: 0, plan: change.inner })
         }

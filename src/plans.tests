@@ -1,5 +1,5 @@
 fn rule(from: Str, to: Str) -> Rule {
-  Rule { from: from.char_list(), to: to.char_list(), penalty: 1 }
+  Rule { from: :exactly(from.char_list()), to: to.char_list(), penalty: 1 }
 }
 
 fn change(at: Size, index: Size, inner: Plan = :unchanged, rest: Plan = :unchanged) -> Plan {

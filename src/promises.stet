@@ -21,7 +21,7 @@ pub spec fn keeps_words_whole(
   if not matches(rules, change.rule, text, change.at) { return false }
   rule = rules[change.rule]
   left = text.get(change.at - 1) else before
-  right = text.get(change.at + rule.from.size) else after
+  right = text.get(change.at + rule.from.size()) else after
   not (rule.is_whole_word and (is_word(left) or is_word(right)))
     and keeps_words_whole(rules, left, rule.to, right, change.inner)
     and keeps_words_whole(rules, before, text, after, change.rest)
@@ -31,7 +31,7 @@ pub spec fn keeps_words_whole(
 spec fn spares(rules: [Rule], protected: [Bool], plan: Plan) -> Bool {
   :changed(change) = plan else return true
   change.rule < rules.size
-    and (every at in change.at..change.at + rules[change.rule].from.size {
+    and (every at in change.at..change.at + rules[change.rule].from.size() {
       protected.get(at) != true
     })
     and spares(rules, protected, change.rest)
@@ -55,7 +55,7 @@ pub proof fn permitted_exactly(
 
   if plan is :changed(change) and matches(rules, change.rule, text.chars, change.at) {
     left = text.chars.get(change.at - 1) else before
-    right = text.chars.get(change.at + rules[change.rule].from.size) else after
+    right = text.chars.get(change.at + rules[change.rule].from.size()) else after
     replacement = change.use_in(rules, text).replacement(rules)
     permitted_exactly(rules, left, replacement, right, change.inner)
     permitted_exactly(rules, before, text, after, change.rest)
@@ -131,7 +131,7 @@ proof fn splitting(
   claim keeps_at(rules, text, start, at, text[at..end], plan)
 
   if plan is :changed(change) and change.at < at {
-    next = change.at + rules[change.rule].from.size
+    next = change.at + rules[change.rule].from.size()
     splitting(rules, text, protected, next, at, end, change.rest)
   }
 }

@@ -1,5 +1,6 @@
 // The user's substitutions, checked and indexed for the search.
 
+import ./alphabet { Alphabet }
 import ./passages { Edges, Passage }
 
 // Replacing `from` with `to` adds `penalty` to the damage. An empty `to` deletes it.
@@ -37,11 +38,38 @@ pub spec fn InvalidSubstitution.is_first_in(self, substitutions: [Substitution])
   }
 }
 
+pub type InvalidCatchAll =
+  | negative_penalty
+  // The first character of its replacement that the device doesn't allow.
+  | not_allowed(Char)
+
+InvalidCatchAll is Shown {
+  fn text(self) -> Text {
+    match self {
+      :negative_penalty => "the catch-all has a negative penalty"
+      :not_allowed(char) => {
+        "the catch-all has U+{Int(char).hex(4).upper_ascii()}, which isn't in the alphabet"
+      }
+    }
+  }
+}
+
 pub type Amount = Int where it >= 0
 
-// A substitution that has been checked, and split into characters.
-pub data Rule { from: List<Char>, to: List<Char>, penalty: Amount, is_whole_word: Bool = false }
-  where from.size > 0
+// What a rule replaces: these characters, or for a catch-all, any one that the alphabet lacks.
+pub type Pattern = exactly(List<Char>) | stray(Alphabet)
+
+// The number of characters in a match.
+pub fn Pattern.size(self) -> Size {
+  match self {
+    :exactly(chars) => chars.size
+    :stray(_) => 1
+  }
+}
+
+// A substitution or a catch-all that has been checked, and split into characters.
+pub data Rule { from: Pattern, to: List<Char>, penalty: Amount, is_whole_word: Bool = false }
+  where from.size() > 0
 
 // A rule, and the neighbours of its match. Together they decide what its replacement can become.
 pub data Use { rule: Size, edges: Edges }
@@ -53,8 +81,10 @@ pub fn Use.replacement(self, rules: [Rule]) -> Passage {
 }
 
 // A rule is known by its index in `rules`, which is its substitution's position in the user's list.
+// Any catch-all comes after those.
 pub type Rulebook {
   pub readonly rules: List<Rule>,
+  pub readonly has_catch_all: Bool,
   by_first_char: Map<Char, List<Size>>,
 
   // The most characters that one step uses up. It's at least 1, for a character that's kept.
@@ -63,12 +93,18 @@ pub type Rulebook {
   has_whole_words: Bool,
 }
   claim @has_whole_words == minds_neighbours(@rules)
-  claim @longest_step >= 1 and every rule in @rules { rule.from.size <= @longest_step }
+  claim @longest_step >= 1 and every rule in @rules { rule.from.size() <= @longest_step }
   claim is_indexed(@rules, @by_first_char)
+  claim if @has_catch_all { @rules.size > 0 }
+  claim every index, rule in @rules {
+    (rule.from is :stray(_)) == (@has_catch_all and index == @rules.size - 1)
+  }
 
 spec fn is_indexed(rules: [Rule], by_first_char: Map<Char, List<Size>>) -> Bool {
   (every index, rule in rules {
-    by_first_char.get(rule.from[0]) is some(indexes) and indexes.has(index)
+    if rule.from is :exactly(chars) {
+      by_first_char.get(chars[0]) is some(indexes) and indexes.has(index)
+    }
   })
     and every _, indexes in by_first_char {
       every index in indexes { index < rules.size }
@@ -78,7 +114,8 @@ spec fn is_indexed(rules: [Rule], by_first_char: Map<Char, List<Size>>) -> Bool 
 pub spec fn minds_neighbours(rules: [Rule]) -> Bool { rules.any(rule => rule.is_whole_word) }
 
 pub spec fn Rule.is_for(self, substitution: Substitution) -> Bool {
-  @from == substitution.from.char_list()
+  @from is :exactly(chars)
+    and chars == substitution.from.char_list()
     and @to == substitution.to.char_list()
     and @penalty == substitution.penalty
 }
@@ -86,8 +123,11 @@ pub spec fn Rule.is_for(self, substitution: Substitution) -> Bool {
 // Whether there's a rule with this index, and its `from` is in the text at this position.
 pub spec fn matches(rules: [Rule], index: Int, text: [Char], at: Int) -> Bool {
   0 <= index < rules.size
-    and 0 <= at <= text.size - rules[index].from.size
-    and text[at..at + rules[index].from.size] == rules[index].from
+    and 0 <= at <= text.size - rules[index].from.size()
+    and match rules[index].from {
+      :exactly(chars) => text[at..at + chars.size] == chars
+      :stray(alphabet) => alphabet.width_of(text[at]) is none
+    }
 }
 
 // Whether the rule matches at this position, and may be used there.
@@ -95,9 +135,19 @@ pub spec fn applies(rules: [Rule], index: Int, text: Passage, at: Int) -> Bool {
   matches(rules, index, text.chars, at) and rules[index].may_replace(text, at)
 }
 
+// Whether the rule's `from` is in the text at this position, and may be replaced there.
+fn Rule.applies_at(self, text: Passage, at: Size) -> Bool {
+  is_match = match @from {
+    :exactly(chars) => text.chars[at..].starts_with(chars)
+    :stray(alphabet) => alphabet.width_of(text.chars[at]) is none
+  }
+
+  is_match and @may_replace(text, at)
+}
+
 // Whether a match at this position is free, and is a whole word if it has to be.
 fn Rule.may_replace(self, text: Passage, at: Size) -> Bool {
-  end = at + @from.size
+  end = at + @from.size()
   text.is_free(at, end) and not (@is_whole_word and text.edges_of(at, end).touch_a_word())
 }
 
@@ -108,7 +158,7 @@ pub spec fn use_at(rules: [Rule], index: Size, text: Passage, at: Size) -> Use {
     return Use { rule: index, edges: Edges {} }
   }
 
-  Use { rule: index, edges: text.edges_of(at, at + rules[index].from.size) }
+  Use { rule: index, edges: text.edges_of(at, at + rules[index].from.size()) }
 }
 
 // Whether the list has the use of every rule that applies anywhere in the text.
@@ -169,11 +219,30 @@ pub fn Rulebook.new(substitutions: [Substitution], whole_words: [Bool] = []) -> 
     longest_step = max(longest_step, from.size)
     by_first_char.get_or_insert(from[0], []).push(index)
     is_whole_word = whole_words.get(index) == true
-    rules.push(Rule { from, to: substitution.to.char_list(), penalty, is_whole_word })
+    rules.push(Rule {
+      from: :exactly(from),
+      to: substitution.to.char_list(),
+      penalty,
+      is_whole_word,
+    })
   }
 
   has_whole_words = rules.any(rule => rule.is_whole_word)
-  Rulebook { rules, by_first_char, longest_step, has_whole_words }
+  Rulebook { rules, has_catch_all: false, by_first_char, longest_step, has_whole_words }
+}
+
+// Lists a catch-all last, in place of any that's there.
+pub fn Rulebook.set_catch_all(edit self, alphabet: Alphabet, to: Str, penalty: Int)
+    fails InvalidCatchAll {
+  amount = Amount.of(penalty) else fail :negative_penalty
+  chars = to.char_list()
+  if chars.first_where(char => alphabet.width_of(char) is none) is some(char) {
+    fail :not_allowed(char)
+  }
+
+  rule = Rule { from: :stray(alphabet), to: chars, penalty: amount }
+  if @has_catch_all { @rules[@rules.size - 1] = rule } else { @rules.push(rule) }
+  @has_catch_all = true
 }
 
 // Returns the rules that apply at this position, in the order they were listed.
@@ -184,17 +253,26 @@ pub fn Rulebook.matches_at(self, text: Passage, at: Size) -> List<Size> {
     if applies(@rules, index, text, at) { result.has(index) }
   }
 
-  candidates = @by_first_char.get(text.chars[at]) else return []
-  candidates.filter(index => {
-    text.chars[at..].starts_with(@rules[index].from) and @rules[index].may_replace(text, at)
-  })
+  var found = List<Size>()
+  if @by_first_char.get(text.chars[at]) is some(candidates) {
+    found = candidates.filter(index => @rules[index].applies_at(text, at))
+  }
+
+  last = @rules.size - 1
+  if @has_catch_all and @rules[last].applies_at(text, at) { found.push(last) }
+  found
 }
 
 pub fn Rulebook.use_of(self, index: Size, text: Passage, at: Size) -> Use {
   proved require matches(@rules, index, text.chars, at)
   claim result == use_at(@rules, index, text, at)
 
-  edges = if @has_whole_words { text.edges_of(at, at + @rules[index].from.size) } else { Edges {} }
+  edges = if @has_whole_words {
+    text.edges_of(at, at + @rules[index].from.size())
+  } else {
+    Edges {}
+  }
+
   Use { rule: index, edges }
 }
 

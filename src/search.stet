@@ -283,13 +283,13 @@ fn frontier_at(
         has_tried(
           goal,
           inners[i].cost.plus(Cost { width: 0, penalty: rule.penalty }),
-          suffixes[at + rule.from.size],
+          suffixes[at + rule.from.size()],
           frontier,
         )
       }
 
       how = Replacement { at, rule: index, penalty: rule.penalty, inner }
-      prove every rest in suffixes[at + rule.from.size] {
+      prove every rest in suffixes[at + rule.from.size()] {
         Step.replace(how).followed_by(rest.plan).writes(alphabet, book.rules, text, at)
           and cost_of(alphabet, book.rules, text, at, Step.replace(how).followed_by(rest.plan))
             == Step.replace(how).cost().plus(rest.cost)
@@ -297,7 +297,7 @@ fn frontier_at(
         replacing(alphabet, book.rules, text, at, Step.replace(how).followed_by(rest.plan))
       }
 
-      frontier = merge(goal, frontier, :replace(how), suffixes[at + rule.from.size])
+      frontier = merge(goal, frontier, :replace(how), suffixes[at + rule.from.size()])
     }
   }
 
@@ -365,7 +365,7 @@ pub fn obstacle(alphabet: Alphabet, book: Rulebook, text: Passage) -> Size {
       prove knows_writable(alphabet, book.rules, expansions, use)
       if expansions.has(use) {
         proof extending_by_rule(alphabet, book.rules, text, at, index)
-        is_reached[at + book.rules[index].from.size] = true
+        is_reached[at + book.rules[index].from.size()] = true
       }
     }
   }

@@ -111,12 +111,12 @@ spec fn has_tried_rule(
   frontier: [Candidate],
 ) -> Bool {
   index < rules.size
-    and at + rules[index].from.size < suffixes.size
+    and at + rules[index].from.size() < suffixes.size
     and every inner in known_for(expansions, use_at(rules, index, text, at)) {
       has_tried(
         goal,
         inner.cost.plus(Cost { width: 0, penalty: rules[index].penalty }),
-        suffixes[at + rules[index].from.size],
+        suffixes[at + rules[index].from.size()],
         frontier,
       )
     }
@@ -141,7 +141,7 @@ proof fn keeping(alphabet: Alphabet, rules: [Rule], text: Passage, at: Int, plan
 proof fn replacing(alphabet: Alphabet, rules: [Rule], text: Passage, at: Int, plan: Plan) {
   claim if plan is :changed(change) and change.at == at and applies(rules, change.rule, text, at) {
     rule = rules[change.rule]
-    end = at + rule.from.size
+    end = at + rule.from.size()
     replacement = change.use_in(rules, text).replacement(rules)
     inner = cost_of(alphabet, rules, replacement, 0, change.inner)
     plan.writes(alphabet, rules, text, at)
@@ -198,7 +198,7 @@ proof fn some_step_begins(
   rules = book.rules
   if plan is :changed(change) and change.at == at {
     rule = rules[change.rule]
-    end = at + rule.from.size
+    end = at + rule.from.size()
     penalty = Cost { width: 0, penalty: rule.penalty }
     inners = known_for(expansions, change.use_in(rules, text))
     rest = cost_of(alphabet, rules, text, end, change.rest)
@@ -231,7 +231,7 @@ proof fn settled_is_enough(
 
   if plan is :changed(change) {
     replacement = change.use_in(rules, text).replacement(rules)
-    end = change.at + rules[change.rule].from.size
+    end = change.at + rules[change.rule].from.size()
     settled_is_enough(alphabet, rules, goal, expansions, reachable, replacement, 0, change.inner)
     settled_is_enough(alphabet, rules, goal, expansions, reachable, text, end, change.rest)
   }
