@@ -135,16 +135,6 @@ pub spec fn applies(rules: [Rule], index: Int, text: Passage, at: Int) -> Bool {
   matches(rules, index, text.chars, at) and rules[index].may_replace(text, at)
 }
 
-// Whether the rule's `from` is in the text at this position, and may be replaced there.
-fn Rule.applies_at(self, text: Passage, at: Size) -> Bool {
-  is_match = match @from {
-    :exactly(chars) => text.chars[at..].starts_with(chars)
-    :stray(alphabet) => alphabet.width_of(text.chars[at]) is none
-  }
-
-  is_match and @may_replace(text, at)
-}
-
 // Whether a match at this position is free, and is a whole word if it has to be.
 fn Rule.may_replace(self, text: Passage, at: Size) -> Bool {
   end = at + @from.size()
@@ -253,14 +243,26 @@ pub fn Rulebook.matches_at(self, text: Passage, at: Size) -> List<Size> {
     if applies(@rules, index, text, at) { result.has(index) }
   }
 
-  var found = List<Size>()
-  if @by_first_char.get(text.chars[at]) is some(candidates) {
-    found = candidates.filter(index => @rules[index].applies_at(text, at))
-  }
+  is_caught = @has_catch_all and @catches(text, at)
+  candidates = @by_first_char.get(text.chars[at])
+    else return if is_caught { [@rules.size - 1] } else { [] }
+  rest = text.chars[at..]
+  var found = candidates.filter(index => {
+    @rules[index].from is :exactly(chars)
+      and rest.starts_with(chars)
+      and @rules[index].may_replace(text, at)
+  })
 
-  last = @rules.size - 1
-  if @has_catch_all and @rules[last].applies_at(text, at) { found.push(last) }
+  if is_caught { found.push(@rules.size - 1) }
   found
+}
+
+// Whether the last rule is a catch-all that applies at this position.
+fn Rulebook.catches(self, text: Passage, at: Size) -> Bool {
+  @rules.last() is some(rule)
+    and rule.from is :stray(alphabet)
+    and alphabet.width_of(text.chars[at]) is none
+    and rule.may_replace(text, at)
 }
 
 pub fn Rulebook.use_of(self, index: Size, text: Passage, at: Size) -> Use {
