@@ -2,7 +2,7 @@
 
 import fitter { Alphabet, FitError, Fitted, Fitter, Obstacle, Piece, Scoped, Substitution }
 import random
-import ./spans { Link, Span, random_pieces, random_scopes, unscoped }
+import ./spans { Link, Span, random_pieces, random_scopes, spelled_out, unscoped }
 
 // The device takes "a" and "é" in one unit, and "€" in two. It doesn't take the others.
 const symbols: List<Text> = ["a", "é", "€", "x", "😀"]
@@ -92,9 +92,9 @@ fn random_text(edit rng: random.Rng, size: Int) -> Text {
   text
 }
 
-fn random_table(edit rng: random.Rng) -> List<Substitution> {
+fn random_table(edit rng: random.Rng, most: Int = 6) -> List<Substitution> {
   var substitutions = List<Substitution>()
-  for _ in 0..rng.below(7) {
+  for _ in 0..rng.below(most + 1) {
     from = random_text(edit rng, if rng.below(4) == 0 { 2 } else { 1 })
     to = random_text(edit rng, rng.below(3))
     substitutions.push(Substitution { from, to, penalty: rng.below(4) })
@@ -132,6 +132,31 @@ test "it agrees with the model on whole words and protected pieces" {
   }
 
   expect unwritable >= 1000 and with_trades >= 150
+}
+
+// A catch-all closes many more cycles, and the model is too slow on those with a larger table.
+test "it agrees with the model when there's a catch-all" {
+  set_time_limit(120s)
+  var rng = random.new(3), unwritable = 0, with_trades = 0
+  for _ in 0..10_000 {
+    listed = random_scopes(edit rng, random_table(edit rng, most: 4))
+    to = List.filled_by(rng.below(3), _ => symbols[rng.below(3)]).join("")
+    penalty = rng.below(4)
+    device = Fitter.with_scopes(alphabet, listed).with_catch_all(to, penalty)
+    all = listed + spelled_out(symbols[3..], to, penalty)
+
+    text = random_text(edit rng, rng.below(5))
+    answers = compare(all, Span { text }, budget => device.fit(text, budget))
+    expect answers > 0
+    if answers >= 3 { with_trades += 1 }
+
+    pieces = random_pieces(edit rng, text)
+    if compare(all, Span.of(pieces), budget => device.fit_pieces(pieces, budget)) == 0 {
+      unwritable += 1
+    }
+  }
+
+  expect unwritable >= 300 and with_trades >= 300
 }
 
 // Returns the answer or the failure, in a form that can be compared.

@@ -65,6 +65,12 @@ pub fn Link.repeats(self, chain: [Link], listed: [Scoped]) -> Bool {
   })
 }
 
+// To the models, a catch-all is an ordinary substitution for each symbol that the device doesn't
+// allow. They're listed after all the others.
+pub fn spelled_out(strays: [Text], to: Str, penalty: Int) -> List<Scoped> {
+  strays.map(from => Scoped.anywhere(Substitution { from, to, penalty }))
+}
+
 // Marks about one substitution in three as whole-word.
 pub fn random_scopes(edit rng: random.Rng, substitutions: [Substitution]) -> List<Scoped> {
   substitutions.map(each => if rng.below(3) == 0 {

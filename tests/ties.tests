@@ -2,7 +2,7 @@
 
 import fitter { Alphabet, FitError, Fitted, Fitter, Scoped, Substitution }
 import random
-import ./spans { Link, Span, random_pieces, random_scopes, unscoped }
+import ./spans { Link, Span, random_pieces, random_scopes, spelled_out, unscoped }
 
 // The device takes "a", "-" and "c" in one unit, and "€" in two. Half the symbols are letters.
 const alphabet = Alphabet.new("a-c", wide: "€")
@@ -131,5 +131,30 @@ test "it picks the model's winner where chains are long and offer trades" (seed:
 
     rng.shuffle(edit substitutions)
     compare_both(edit rng, substitutions, random_text(edit rng, symbols[2..], 1 + rng.below(6)))
+  }
+}
+
+// A catch-all closes many more cycles, and the model is too slow on those with a larger table.
+test "it picks the model's winner when there's a catch-all" {
+  set_time_limit(120s)
+  var rng = random.new(1)
+  for _ in 0..10_000 {
+    var substitutions = List<Substitution>()
+    for _ in 0..2 + rng.below(4) {
+      from = random_text(edit rng, symbols[2..], if rng.below(6) == 0 { 2 } else { 1 })
+      to = random_text(edit rng, symbols, [0, 1, 1, 1, 2, 2][rng.below(6)])
+      substitutions.push(Substitution { from, to, penalty: rng.below(2) })
+    }
+
+    listed = random_scopes(edit rng, substitutions)
+    to = random_text(edit rng, allowed, [0, 1, 1, 2][rng.below(4)])
+    penalty = rng.below(3)
+    device = Fitter.with_scopes(alphabet, listed).with_catch_all(to, penalty)
+    pieces = random_pieces(edit rng, random_text(edit rng, symbols, 1 + rng.below(5)))
+    compare(
+      listed + spelled_out(symbols[allowed.size..], to, penalty),
+      Span.of(pieces),
+      budget => device.fit_pieces(pieces, budget),
+    )
   }
 }
