@@ -20,6 +20,9 @@ pub type InvalidCatchAll = rules.InvalidCatchAll
 
 // A device's alphabet and substitutions. Make it once, and use it for any number of texts.
 pub type Fitter { alphabet: Alphabet, book: Rulebook }
+  claim if @book.has_catch_all {
+    @book.rules.last() is some(rule) and rule.is_catch_all_for(@alphabet)
+  }
 
 // A version of a text, the units that it takes, and the total penalty of its substitutions.
 pub data Fitted { text: Text, width: Int, penalty: Int }
@@ -93,6 +96,23 @@ pub fn Fitter.with_scopes(take alphabet: Alphabet, listed: [Scoped]) -> Fitter
 // Returns the fitter with a catch-all, in place of any that it had. That's one more substitution,
 // listed last, which replaces any one character that the device doesn't allow with `to`.
 pub fn Fitter.with_catch_all(take self, to: Str, penalty: Int) -> Fitter fails InvalidCatchAll {
+  claim fails == (penalty < 0 or not (old @alphabet).allows(to.char_list()))
+  claim if fails problem { problem.describes(old @alphabet, to.char_list(), penalty) }
+  claim if succeeds {
+    identical(result.alphabet, old @alphabet)
+      and identical(result.book.listed(), (old @book).listed())
+  }
+
+  claim if succeeds {
+    result.book.has_catch_all
+      and result.book.rules.last() is some(rule)
+      and rule.to == to.char_list()
+      and rule.penalty == penalty
+  }
+
+  claim never panics
+  claim terminates
+
   @book.set_catch_all(@alphabet, to, penalty)
   self
 }

@@ -54,6 +54,16 @@ InvalidCatchAll is Shown {
   }
 }
 
+// Whether this names the catch-all's fault. A negative penalty is reported first.
+pub spec fn InvalidCatchAll.describes(self, alphabet: Alphabet, to: [Char], penalty: Int) -> Bool {
+  match self {
+    :negative_penalty => penalty < 0
+    :not_allowed(char) => penalty >= 0
+      and to.find_where(each => alphabet.width_of(each) is none) is some(at)
+      and to[at] == char
+  }
+}
+
 pub type Amount = Int where it >= 0
 
 // What a rule replaces: these characters, or for a catch-all, any one that the alphabet lacks.
@@ -95,7 +105,7 @@ pub type Rulebook {
   claim @has_whole_words == minds_neighbours(@rules)
   claim @longest_step >= 1 and every rule in @rules { rule.from.size() <= @longest_step }
   claim is_indexed(@rules, @by_first_char)
-  claim if @has_catch_all { @rules.size > 0 }
+  claim if @has_catch_all { @rules.last() is some(rule) and not rule.is_whole_word }
   claim every index, rule in @rules {
     (rule.from is :stray(_)) == (@has_catch_all and index == @rules.size - 1)
   }
@@ -118,6 +128,16 @@ pub spec fn Rule.is_for(self, substitution: Substitution) -> Bool {
     and chars == substitution.from.char_list()
     and @to == substitution.to.char_list()
     and @penalty == substitution.penalty
+}
+
+// Whether it's a catch-all for this alphabet, with a replacement that the alphabet allows.
+pub spec fn Rule.is_catch_all_for(self, alphabet: Alphabet) -> Bool {
+  @from is :stray(own) and identical(own, alphabet) and alphabet.allows(@to) and not @is_whole_word
+}
+
+// The rules of the substitutions, without any catch-all.
+pub spec fn Rulebook.listed(self) -> [Rule] {
+  if @has_catch_all { @rules[..@rules.size - 1] } else { @rules }
 }
 
 // Whether there's a rule with this index, and its `from` is in the text at this position.
