@@ -7,7 +7,10 @@ import ./src/alphabet as alphabets
 import ./src/frontiers { Candidate, too_large }
 import ./src/passages { Passage, chars_of, flags_of }
 import ./src/plans { Plan }
-import ./src/promises { keeps_pieces, keeps_words_whole, permitted_exactly, pieces_are_kept }
+import ./src/promises {
+  catches_only_strays, keeps_pieces, keeps_words_whole, permitted_exactly, pieces_are_kept,
+  strays_are_all_it_catches,
+}
 import ./src/rules { Rulebook }
 import ./src/search { obstacle, search }
 
@@ -128,11 +131,13 @@ pub fn Fitter.fit(self, text: Str, budget: Int) -> Fitted fails FitError {
   }
 
   // It comes from the text by listed substitutions, and its penalty is the sum of theirs.
-  // No step of that uses a whole-word substitution next to a word character.
+  // No step of that uses a whole-word substitution next to a word character, or the catch-all on a
+  // character that's allowed.
   claim if succeeds {
     any plan: Plan {
       @can_write(original, plan)
         and keeps_words_whole(@book.rules, none, original.chars, none, plan)
+        and catches_only_strays(@alphabet, @book.rules, original.chars, plan)
         and result.text.char_list() == plan.output(@book.rules, original.chars, 0)
         and result.penalty == plan.penalty(@book.rules)
     }
@@ -176,12 +181,13 @@ pub fn Fitter.fit_pieces(self, pieces: [Piece], budget: Int) -> Fitted fails Fit
   }
 
   // It comes from the text by listed substitutions, and its penalty is the sum of theirs.
-  // No step of that uses a whole-word substitution next to a word character, and each protected
-  // piece comes out as it was given, in its place.
+  // No step of that uses a whole-word substitution next to a word character, or the catch-all on a
+  // character that's allowed. Each protected piece comes out as it was given, in its place.
   claim if succeeds {
     any plan: Plan {
       @can_write(original, plan)
         and keeps_words_whole(@book.rules, none, original.chars, none, plan)
+        and catches_only_strays(@alphabet, @book.rules, original.chars, plan)
         and keeps_pieces(@book.rules, pieces, plan)
         and result.text.char_list() == plan.output(@book.rules, original.chars, 0)
         and result.penalty == plan.penalty(@book.rules)
@@ -237,6 +243,7 @@ fn Fitter.fit_marked(self, text: Str, protected: [Bool], budget: Int) -> Fitted 
   if best.cost.penalty == too_large { fail :overflow }
 
   proof permitted_exactly(@book.rules, none, original, none, best.plan)
+  proof strays_are_all_it_catches(@alphabet, @book.rules, chars, 0, best.plan)
   output = Text.from_chars(plans.apply(@book.rules, chars, best.plan))
   Fitted { text: output, width: best.cost.width, penalty: best.cost.penalty }
 }

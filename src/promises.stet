@@ -1,7 +1,8 @@
-// Says what whole words and protected pieces promise, in terms of the characters themselves, and
-// proves that `Plan.is_permitted` keeps those promises. It shares no test of a match's place with
-// the search, so a slip there makes these proofs fail.
+// Says what whole words, protected pieces and the catch-all promise, in terms of the characters
+// themselves, and proves that a valid and permitted plan keeps those promises. It shares no test of
+// a match's place with the search, so a slip there makes these proofs fail.
 
+import ./alphabet { Alphabet }
 import ./passages { Edges, Passage, Piece, chars_of, flags_of, is_word_char }
 import ./plans { Change, Plan }
 import ./rules { Rule, matches, minds_neighbours }
@@ -161,5 +162,40 @@ pub proof fn pieces_are_kept(rules: [Rule], pieces: [Piece], text: Passage, plan
   permitted_exactly(rules, none, text, none, plan)
   prove every index in 0..pieces.size { keeps_piece(rules, pieces, index, plan) } by {
     keeping_a_piece(rules, pieces, index, plan)
+  }
+}
+
+// Whether the catch-all only ever replaces one character, which the alphabet doesn't allow, at any
+// step of a chain.
+pub spec fn catches_only_strays(
+  alphabet: Alphabet,
+  rules: [Rule],
+  text: [Char],
+  plan: Plan,
+) -> Bool {
+  :changed(change) = plan else return true
+  rule = rules.get(change.rule) else return false
+  char = text.get(change.at) else return false
+  (rule.from is :exactly(_) or (rule.from.size() == 1 and alphabet.width_of(char) is none))
+    and catches_only_strays(alphabet, rules, rule.to, change.inner)
+    and catches_only_strays(alphabet, rules, text, change.rest)
+}
+
+// Every valid plan does, since the catch-all tests characters against that same alphabet.
+pub proof fn strays_are_all_it_catches(
+  alphabet: Alphabet,
+  rules: [Rule],
+  text: [Char],
+  start: Int,
+  plan: Plan,
+) {
+  require every rule in rules { rule.from is :exactly(_) or rule.is_catch_all_for(alphabet) }
+  require plan.is_valid(rules, text, start)
+  claim catches_only_strays(alphabet, rules, text, plan)
+
+  if plan is :changed(change) {
+    rule = rules[change.rule]
+    strays_are_all_it_catches(alphabet, rules, rule.to, 0, change.inner)
+    strays_are_all_it_catches(alphabet, rules, text, change.at + rule.from.size(), change.rest)
   }
 }
