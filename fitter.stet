@@ -12,7 +12,7 @@ import ./src/promises {
   strays_are_all_it_catches,
 }
 import ./src/rules { Rulebook }
-import ./src/search { obstacle, search }
+import ./src/search { catch_all_gets_past, obstacle, search }
 
 pub type Alphabet = alphabets.Alphabet
 pub type Substitution = rules.Substitution
@@ -164,6 +164,9 @@ pub fn Fitter.fit(self, text: Str, budget: Int) -> Fitted fails FitError {
           and @costs_at_least(original, budget, too_large)))
   }
 
+  // With a catch-all, no character stops the text.
+  claim if fails :unwritable(_) { not @book.has_catch_all }
+
   claim never panics
   claim terminates
 
@@ -214,6 +217,9 @@ pub fn Fitter.fit_pieces(self, pieces: [Piece], budget: Int) -> Fitted fails Fit
         or (not @needs_at_least(original, budget + 1)
           and @costs_at_least(original, budget, too_large)))
   }
+
+  // With a catch-all, only a protected character that isn't allowed stops the text.
+  claim if fails :unwritable(found) and @book.has_catch_all { @is_protected_stray(original, found) }
 
   claim never panics
   claim terminates
@@ -268,12 +274,14 @@ fn Fitter.choose(self, text: Passage, budget: Int) -> Candidate fails FitError {
   }
 
   claim if fails :unwritable(found) { @is_unwritable(text) and @is_stopped_by(text, found) }
+  claim if fails :unwritable(found) and @book.has_catch_all { @is_protected_stray(text, found) }
   claim if fails :overflow {
     not @is_unwritable(text) and @needs_at_least(text, too_large)
   }
 
   cheapest = least_damaged(search(@alphabet, @book, :cheapest, text)) else {
     position = obstacle(@alphabet, @book, text)
+    proof catch_all_gets_past(@alphabet, @book.rules, text, position)
     fail :unwritable(Obstacle { char: text.chars[position], position })
   }
 
@@ -312,6 +320,10 @@ spec fn Fitter.is_stopped_by(self, text: Passage, found: Obstacle) -> Bool {
     and text.chars[found.position] == found.char
     and not @is_unwritable(text.up_to(found.position))
     and every end in found.position + 1..=text.chars.size { @is_unwritable(text.up_to(end)) }
+}
+
+spec fn Fitter.is_protected_stray(self, text: Passage, found: Obstacle) -> Bool {
+  text.protected.get(found.position) == true and @alphabet.width_of(found.char) is none
 }
 
 spec fn Fitter.needs_at_least(self, text: Passage, units: Int) -> Bool {

@@ -182,3 +182,28 @@ proof fn extending_by_rule(
     extending(alphabet, rules, longer, at, last)
   }
 }
+
+// With a catch-all, a plan can get past any character that's allowed or free.
+pub proof fn catch_all_gets_past(alphabet: Alphabet, rules: [Rule], text: Passage, at: Size) {
+  require at < text.chars.size, is_writable(alphabet, rules, text.up_to(at))
+  claim if rules.last() is some(rule)
+      and rule.is_catch_all_for(alphabet)
+      and (alphabet.width_of(text.chars[at]) is not none or text.protected.get(at) != true) {
+    is_writable(alphabet, rules, text.up_to(at + 1))
+  }
+
+  if alphabet.width_of(text.chars[at]) is not none {
+    extending_by_char(alphabet, rules, text, at)
+  } else if rules.last() is some(rule)
+      and rule.is_catch_all_for(alphabet)
+      and text.protected.get(at) != true {
+    last = rules.size - 1
+    prove Plan.unchanged.writes(
+      alphabet,
+      rules,
+      use_at(rules, last, text, at).replacement(rules),
+      0,
+    )
+    extending_by_rule(alphabet, rules, text, at, last)
+  }
+}
