@@ -331,6 +331,7 @@ pub fn obstacle(alphabet: Alphabet, book: Rulebook, text: Passage) -> Size {
   var is_reached = List.filled(text.chars.size + 1, false), furthest: Size = 0
   is_reached[0] = true
   for at, char in text.chars {
+    // There's a mark for each position, and the start is always reached.
     invariant is_reached.size == text.chars.size + 1 and is_reached[0]
     invariant every i in furthest + 1..at { not is_reached[i] }
     invariant every end in 0..=text.chars.size {
