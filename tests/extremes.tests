@@ -90,3 +90,25 @@ test "a long list of pieces is quick when the budget forces no trade" {
   expect device.fit_pieces(pieces, 360_000).text == "a abb ab ".repeat(40_000)
   expect device.fit_pieces(pieces, 359_999) fails :too_long(360_000)
 }
+
+test "a catch-all is quick on a long text whose stray characters all differ" {
+  device = Fitter.new(alphabet, []).with_catch_all("b", 3)
+  text = List.filled_by(100_000, level => "{symbol(level)} ").join("")
+  expect device.fit(text, 200_000)
+    == Fitted { text: "b ".repeat(100_000), width: 200_000, penalty: 300_000 }
+  expect device.fit(text, 199_999) fails :too_long(200_000)
+}
+
+test "a long free cycle that runs through the catch-all ends" {
+  into_chain = Substitution { from: "ab", to: symbol(5000), penalty: 0 }
+  device = Fitter.new(alphabet, chain(5000, 1, []) + [into_chain]).with_catch_all("ab", 0)
+  expect device.fit(symbol(5000), 2) == Fitted { text: "ab", width: 2, penalty: 0 }
+  expect device.fit(symbol(5000), 1) fails :too_long(2)
+}
+
+test "a catch-all's total penalty is exact, or else it's reported as too large" {
+  huge = Int.max_value() - 1
+  device = Fitter.new(alphabet, []).with_catch_all("b", huge)
+  expect device.fit("#", 1) == Fitted { text: "b", width: 1, penalty: huge }
+  expect device.fit("##", 2) fails :overflow
+}
