@@ -74,6 +74,35 @@ the text needs a budget of at least 25
 The spaces around the reference are free, so they can be dropped. Protect them too if it has to
 stand apart.
 
+## A catch-all for stray characters
+One character that you didn't list stops a whole text. Give the fitter a catch-all, and any character
+that the device doesn't allow can be replaced instead.
+
+```stet
+import devices/fitter { Alphabet, Fitter, Substitution }
+
+const letters = "abcdefghijklmnopqrstuvwxyzABCDEFGHIJKLMNOPQRSTUVWXYZ"
+
+fn main() {
+  strict =
+    Fitter.new(Alphabet.new(letters + " ?"), [Substitution { from: "ü", to: "ue", penalty: 1 }])
+  bank = strict.with_catch_all("?", penalty: 100)
+
+  for (note, budget) in [("Danke 🙏 für alles", 140), ("Müller", 7), ("Müller", 6)] {
+    fitted = bank.fit(note, budget)
+    Console.print("{fitted.text}, with a penalty of {fitted.penalty}")
+  }
+}
+```
+```text
+Danke ? fuer alles, with a penalty of 101
+Mueller, with a penalty of 1
+M?ller, with a penalty of 100
+```
+It's one more choice, also for a character that has a substitution, so give it a high penalty to make
+it a last resort. It works with whole words and pieces too, but never touches a protected piece, so a
+stray character in one still stops the text.
+
 ## Calls
 | Call | What it does |
 |-|-|
@@ -81,6 +110,7 @@ stand apart.
 | `alphabet.measure(text)` | Returns the units that a text takes as it is, or none if it isn't allowed. `width_of(char)` does the same for one character. |
 | `Fitter.new(alphabet, substitutions)` | Makes a fitter, for any number of texts. It fails with `:empty_from(index)` or `:negative_penalty(index)` for a bad substitution. |
 | `Fitter.with_scopes(alphabet, listed)` | The same, for a list of `Scoped`, each `:anywhere(substitution)` or `:whole_word(substitution)`. |
+| `fitter.with_catch_all(to, penalty)` | Returns the fitter with a catch-all, in place of any that it had. It fails with an `InvalidCatchAll`: `:negative_penalty`, or `:not_allowed(char)` for the first character of `to` that the device doesn't allow. |
 | `fitter.fit(text, budget)` | Returns `Fitted { text, width, penalty }`. For no limit, pass `Int.max_value()`. |
 | `fitter.fit_pieces(pieces, budget)` | The same, for a list of `Piece`, each `:free(text)` or `:protected(text)`. The text is the pieces joined, with nothing between them. |
 
@@ -112,6 +142,11 @@ stand apart.
 - A match may run across free pieces, but never includes a protected character. Those count toward
   the budget, and are neighbours like any others. One that the device doesn't allow makes the text
   unwritable, even if it has a substitution. An empty piece has no effect.
+- A catch-all counts as one more substitution, listed last. It matches any one character that the
+  device doesn't allow, whatever its neighbours, so an emoji made of two code points gives "??". Its
+  `to` can be several characters, or empty, and can be rewritten like any other.
+- It also matches in a replacement. So with "Nummer" to "№" on a device that has no "№", a tight
+  budget can turn "Nummer" into "?".
 
 ## Speed
 With an ordinary table, a line or a message of 160 characters takes under a millisecond. If the least
@@ -131,23 +166,31 @@ Three things cost more:
   times, once for each kind of neighbours that it has.
 
 ## What's proved
-For every alphabet, list of substitutions, text or list of pieces, and budget:
+For every alphabet, list of substitutions, text or list of pieces, and budget, with any catch-all or
+none:
 - The output uses only allowed characters, its width is as reported, and that's within the budget.
-- It comes from the text by listed substitutions, and its penalty is the sum of theirs.
+- It comes from the text by listed substitutions and the catch-all, and its penalty is the sum of
+  theirs.
 - Each protected piece is in the output exactly as it was given, between what the text before it
   became and what the text after it became.
 - A whole-word substitution is never used next to a word character, at any step of a chain.
-- No other choice of substitutions fits with a lower total penalty.
+- The catch-all replaces one character at a time, and never one that the device allows, at any step
+  of a chain.
+- No other choice of substitutions, with the catch-all or without it, fits with a lower total penalty.
 - Text that's already allowed and within the budget comes back unchanged. For any other text, no
   version with the same penalty is narrower.
 - A text is refused only for the reason in the table. Some version takes exactly `smallest` units,
   and none takes fewer.
 - An `Obstacle` names the character after the longest start of the text that can be written, with
   the neighbours that it has in the whole text.
-- `Alphabet.new`, `measure`, `Fitter.new`, `Fitter.with_scopes`, `fit` and `fit_pieces` always finish
-  and never panic, whatever cycles the substitutions have.
+- With a catch-all, plain text is never unwritable, and pieces are only unwritable at a protected
+  character that the device doesn't allow.
+- `Alphabet.new`, `measure`, `Fitter.new`, `Fitter.with_scopes`, `with_catch_all`, `fit` and
+  `fit_pieces` always finish and never panic, whatever cycles the substitutions have.
 - `Fitter.new` and `Fitter.with_scopes` refuse a list exactly when it has an empty `from` or a
   negative penalty, and name the first such substitution.
+- `with_catch_all` refuses exactly a negative penalty or a replacement that isn't allowed, and says
+  which. Otherwise it keeps the alphabet and the substitutions, and sets the catch-all as given.
 
 The proofs stop here:
 - "Finishes" isn't "finishes soon". No limit on time or memory is proved, and `fit` can run out of
@@ -162,10 +205,10 @@ The proofs stop here:
 ## What's only tested
 - Which version wins a tie of both penalty and width. tests/ties.tests compares the exact text with a
   model of the rule in NOTES.md, on random tables with chains and free cycles, and texts of up to six
-  characters, with and without whole words and pieces.
+  characters, with and without whole words, pieces and a catch-all.
 - That `Plan`'s definitions match "How substitutions apply". tests/model.tests compares `fit` with a
-  model that lists every version of a text without them, on 15,000 random tables, and on 15,000 more
-  with whole words and pieces.
+  model that lists every version of a text without them, on 15,000 random tables, on 15,000 more
+  with whole words and pieces, and on 10,000 of up to four substitutions with a catch-all.
 - Which characters are word characters. src/passages.tests checks every code point against its
   category in Stet's `unicode` package (Unicode 17).
 - That a list of free pieces gives the very same answer as the joined text.
