@@ -171,20 +171,20 @@ none:
 - The output uses only allowed characters, its width is as reported, and that's within the budget.
 - It comes from the text by listed substitutions and the catch-all, and its penalty is the sum of
   theirs.
-- Each protected piece is in the output exactly as it was given, between what the text before it
-  became and what the text after it became.
-- A whole-word substitution is never used next to a word character, at any step of a chain.
-- The catch-all replaces one character at a time, and never one that the device allows, at any step
-  of a chain.
+- Each protected piece comes out exactly as it was given, in its place. The text around it can still
+  be deleted, so a reference may end up touching other digits.
+- A whole-word substitution is never used next to a word character, at any step of a chain. That goes
+  by the text as it was given, so "up and go" can still become "up+go" if spaces may be dropped.
+- The catch-all replaces one character at a time, and never one that the device allows. Allowed text
+  can still reach it through your substitutions, as when "Nummer" becomes "№" and then "?".
 - No other choice of substitutions, with the catch-all or without it, fits with a lower total penalty.
 - Text that's already allowed and within the budget comes back unchanged. For any other text, no
   version with the same penalty is narrower.
-- A text is refused only for the reason in the table. Some version takes exactly `smallest` units,
-  and none takes fewer.
-- An `Obstacle` names the character after the longest start of the text that can be written, with
-  the neighbours that it has in the whole text.
-- With a catch-all, plain text is never unwritable, and pieces are only unwritable at a protected
-  character that the device doesn't allow.
+- A text is refused only for the reasons under "Calls". If it's too long, some version takes exactly
+  `smallest` units, and none takes fewer.
+- An `Obstacle` is at the furthest position that the text can be written up to.
+- With a catch-all, the only character that can stop a text is a protected one that the device
+  doesn't allow. The text can still be too long.
 - `Alphabet.new`, `measure`, `Fitter.new`, `Fitter.with_scopes`, `with_catch_all`, `fit` and
   `fit_pieces` always finish and never panic, whatever cycles the substitutions have.
 - `Fitter.new` and `Fitter.with_scopes` refuse a list exactly when it has an empty `from` or a
@@ -196,11 +196,10 @@ The proofs stop here:
 - "Finishes" isn't "finishes soon". No limit on time or memory is proved, and `fit` can run out of
   memory (see Speed).
 - A "choice" or a "version" is one that "How substitutions apply" allows, so one that needs a match
-  across the edge of a replacement doesn't count. The claims rest on how `Plan.is_valid`,
-  `is_permitted`, `output` and `penalty` in src/plans.stet define that. src/promises.stet proves that
-  `is_permitted` rules out just what whole words and protected pieces do.
-- Counting stops at 2^63 - 1. A version that wide never fits. One with that much penalty gives
-  `:overflow`, even at the budget that `:too_long` named.
+  across the edge of a replacement doesn't count. The proofs take those rules from `Plan`, in
+  src/plans.stet.
+- Counting stops at 2^63 - 1. A version that wide never fits. If every version that fits has that much
+  penalty, you get `:overflow`, even at the budget that `:too_long` named.
 
 ## What's only tested
 - Which version wins a tie of both penalty and width. tests/ties.tests compares the exact text with a
