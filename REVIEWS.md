@@ -42,3 +42,40 @@ doesn't cross a replacement's edge, a free substitution is used once anything ch
 of `Int.max_value()` gives `:overflow`. Size has no limit: "üab" 10,000 times, with "ü" to "ue" (1) or
 "u" (2), in 39,999 units took 34 s and 2.3 GB. With no budget, I stopped 40 substitutions that each
 double the text after a minute, at 5.7 GB.
+
+## 2027-01-07, of a3ad833 (a second look, where the first didn't go)
+**No bug found.**
+
+### What I tried
+All through built callers that aren't committed.
+- Real devices and text. I used the alphabets of SEPA, GSM, code page 437 and Shift JIS, with 30,200
+  substitutions (glibc's transliterations and 500 whole words). The texts were 250 messages in ten
+  languages, some with their accents decomposed, with and without a protected reference and a
+  catch-all, at every budget that forces a trade. All 140,603 answers matched a new model in Python in
+  width, penalty and refusal. Each took under 1 ms, and each output came back unchanged when it was
+  fitted again. A catch-all that had been replaced or refused left no trace.
+- Older programs. Callers written for c206d58 (before whole words) and 071e06d (before the catch-all)
+  each gave the same 100,000 answers as one for today's package. A message took 38, 40 and 44 µs, and
+  a million characters took about 50 ms in all three.
+- One fitter shared by four cores, and one made as a `const`, gave the same 40,000 answers as plain
+  calls. The CPU limit that README.md advises stopped a slow call 20 times out of 20. Memory levelled
+  off, and the fitter still gave the same answers.
+- Callers built as JavaScript and as Wasm gave the same 50,000 answers as a native one, with emoji and
+  penalties of 2^53 and more. Both managed a chain of 20,000 links and a text of 300,000 characters.
+- `stet release` passes on a copy.
+
+### For the owner to decide
+These too follow the rules as they're written. They're numbered on from the list above.
+6. **Should a replacement be able to run into a number?** It needs no catch-all and no tight budget.
+   With "½" to "1/2" (1) and "²" to "2" (1), "1½ kg, 10²" in 140 units is "11/2 kg, 102".
+7. **Should a number's separator end a word?** With whole-word "000" to "k" (1), "0.000 or 5,000.50"
+   in 13 units is "0.k or 5,k.50". A web address is cut up in the same way: with whole-word "and" to
+   "+" (2), "see smith-and-sons.com" in 20 units is "see smith-+-sons.com".
+8. **Should the catch-all take a combining mark off its character?** README.md says to list both
+   spellings, but with a catch-all, forgetting one is no longer refused. With "ü" to "ue" (1) and "?"
+   (100), "Mu", U+0308, "ller" in 140 units is "Mu?ller". With an empty catch-all (10), "a≠b" spelled
+   with "=" and U+0338 is "a=b", even with "≠" to "!=" (1) listed.
+9. **Should README.md say that a worker's memory limit doesn't hold `fit`?** In `tasks.workers` with a
+   limit of 64 MB, "üab" 5,000 times, with "ü" to "ue" (1) or "u" (2), in 19,999 units ran to its end
+   and took about 600 MB. `stet doc TASKS.limits` gives a server's request the same exception, which I
+   didn't try. The same limit on `tasks.isolated` stopped a text twice as long in 0.2 s.
