@@ -333,3 +333,60 @@ test "a bad catch-all is refused, with the reason" {
   expect "{InvalidCatchAll.not_allowed('*')}"
     == "the catch-all has U+002A, which isn't in the alphabet"
 }
+
+// A device for payment notes, which takes more punctuation.
+fn payments(listed: [Scoped] = []) -> Fitter {
+  Fitter.with_scopes(Alphabet.new(letters + ",-/'?"), listed)
+}
+
+// The same, with an empty catch-all.
+fn deleting(listed: [Scoped] = []) -> Fitter { payments(listed).with_catch_all("", 10) }
+
+test "an empty catch-all doesn't join a reference to the amount after it" {
+  pieces: List<Piece> = [:free("Invoice "), :protected("2027114"), :free("\n50 EUR")]
+  expect deleting().fit_pieces(pieces, 140) fails :unwritable(Obstacle { char: '\n', position: 15 })
+
+  spaced = deleting([anywhere("\n", " ", 1)])
+  expect spaced.fit_pieces(pieces, 22) == fitted("Invoice 2027114 50 EUR", 22, 1)
+  expect spaced.fit_pieces(pieces, 21) fails :too_long(22)
+  expect payments().with_catch_all("?", 100).fit_pieces(pieces, 140)
+    == fitted("Invoice 2027114?50 EUR", 22, 100)
+}
+
+test "an empty catch-all deletes nothing next to a digit, though a listed substitution may" {
+  expect deleting().fit("Refund −50", 140) fails :unwritable(Obstacle { char: '−', position: 7 })
+  expect deleting().fit("3×4", 140) fails :unwritable(Obstacle { char: '×', position: 1 })
+  expect deleting().fit("1½ h", 140) fails :unwritable(Obstacle { char: '½', position: 1 })
+  expect deleting().fit("a#b 5 🙏", 140) == fitted("ab 5 ", 5, 20)
+  expect deleting([anywhere("#", "", 20)]).fit("No #12", 140) == fitted("No 12", 5, 20)
+}
+
+test "an empty catch-all saves no space next to a digit" {
+  bank = deleting([anywhere("€", "EUR", 1)])
+  expect bank.fit("50€", 5) == fitted("50EUR", 5, 1)
+  expect bank.fit("50€", 4) fails :too_long(5)
+  expect bank.fit("50 €", 4) == fitted("50 ", 3, 10)
+}
+
+test "a digit stops an empty catch-all further down a chain, and from inside a replacement" {
+  bank = deleting([anywhere("No", "№", 1)])
+  expect bank.fit("No5", 2) fails :too_long(3)
+  expect bank.fit("No 5", 2) == fitted(" 5", 2, 11)
+  expect deleting([anywhere("half", "1\u{2044}2", 1)]).fit("half", 3) fails :too_long(4)
+}
+
+test "a digit of any script stops an empty catch-all, whatever becomes of that digit" {
+  bank = deleting([anywhere("٣", each("3", ""), 1)])
+  expect bank.fit("٣#", 140) fails :unwritable(Obstacle { char: '#', position: 1 })
+  expect bank.fit("#٣", 140) fails :unwritable(Obstacle { char: '#', position: 0 })
+}
+
+test "a catch-all that isn't empty is used next to a digit, even if it's then deleted" {
+  bank = deleting([anywhere("?", "", 1)]).with_catch_all("?", 100)
+  expect bank.fit("3×4", 3) == fitted("3?4", 3, 100)
+  expect bank.fit("3×4", 2) == fitted("34", 2, 101)
+  expect bank.with_catch_all("", 10).fit("3×4", 3) fails :unwritable(Obstacle {
+    char: '×',
+    position: 1,
+  })
+}
