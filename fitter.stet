@@ -8,8 +8,8 @@ import ./src/frontiers { Candidate, too_large }
 import ./src/passages { Passage, chars_of, flags_of }
 import ./src/plans { Plan }
 import ./src/promises {
-  catches_only_strays, keeps_pieces, keeps_words_whole, permitted_exactly, pieces_are_kept,
-  strays_are_all_it_catches,
+  catches_only_strays, keeps_clear_of_digits, keeps_pieces, keeps_words_whole, permitted_exactly,
+  pieces_are_kept, strays_are_all_it_catches,
 }
 import ./src/rules { Rulebook }
 import ./src/search { catch_all_gets_past, obstacle, search }
@@ -131,13 +131,14 @@ pub fn Fitter.fit(self, text: Str, budget: Int) -> Fitted fails FitError {
   }
 
   // It comes from the text by listed substitutions, and its penalty is the sum of theirs.
-  // No step of that uses a whole-word substitution next to a word character, or the catch-all on a
-  // character that's allowed.
+  // No step of that uses a whole-word substitution next to a word character, the catch-all on a
+  // character that's allowed, or an empty catch-all next to a digit.
   claim if succeeds {
     any plan: Plan {
       @can_write(original, plan)
         and keeps_words_whole(@book.rules, none, original.chars, none, plan)
         and catches_only_strays(@alphabet, @book.rules, original.chars, plan)
+        and keeps_clear_of_digits(@book.rules, none, original.chars, none, plan)
         and result.text.char_list() == plan.output(@book.rules, original.chars, 0)
         and result.penalty == plan.penalty(@book.rules)
     }
@@ -184,13 +185,15 @@ pub fn Fitter.fit_pieces(self, pieces: [Piece], budget: Int) -> Fitted fails Fit
   }
 
   // It comes from the text by listed substitutions, and its penalty is the sum of theirs.
-  // No step of that uses a whole-word substitution next to a word character, or the catch-all on a
-  // character that's allowed. Each protected piece comes out as it was given, in its place.
+  // No step of that uses a whole-word substitution next to a word character, the catch-all on a
+  // character that's allowed, or an empty catch-all next to a digit. Each protected piece comes out
+  // as it was given, in its place.
   claim if succeeds {
     any plan: Plan {
       @can_write(original, plan)
         and keeps_words_whole(@book.rules, none, original.chars, none, plan)
         and catches_only_strays(@alphabet, @book.rules, original.chars, plan)
+        and keeps_clear_of_digits(@book.rules, none, original.chars, none, plan)
         and keeps_pieces(@book.rules, pieces, plan)
         and result.text.char_list() == plan.output(@book.rules, original.chars, 0)
         and result.penalty == plan.penalty(@book.rules)

@@ -2,6 +2,7 @@
 // themselves, and proves that a valid and permitted plan keeps those promises. It shares no test of
 // a match's place with the search, so a slip there makes these proofs fail.
 
+import unicode
 import ./alphabet { Alphabet }
 import ./passages { Edges, Passage, Piece, chars_of, flags_of, is_word_char }
 import ./plans { Change, Plan }
@@ -26,6 +27,27 @@ pub spec fn keeps_words_whole(
   not (rule.is_whole_word and (is_word(left) or is_word(right)))
     and keeps_words_whole(rules, left, rule.to, right, change.inner)
     and keeps_words_whole(rules, before, text, after, change.rest)
+}
+
+spec fn is_digit(neighbour: Char?) -> Bool { neighbour is some(char) and unicode.is_digit(char) }
+
+// Whether an empty catch-all deletes no character next to a digit, at any step of a chain. `before`
+// and `after` are the text's own neighbours, if it's a replacement that has any.
+pub spec fn keeps_clear_of_digits(
+  rules: [Rule],
+  before: Char?,
+  text: [Char],
+  after: Char?,
+  plan: Plan,
+) -> Bool {
+  :changed(change) = plan else return true
+  if not matches(rules, change.rule, text, change.at) { return false }
+  rule = rules[change.rule]
+  left = text.get(change.at - 1) else before
+  right = text.get(change.at + rule.from.size()) else after
+  not (rule.from is :stray(_) and rule.to.size == 0 and (is_digit(left) or is_digit(right)))
+    and keeps_clear_of_digits(rules, left, rule.to, right, change.inner)
+    and keeps_clear_of_digits(rules, before, text, after, change.rest)
 }
 
 // Whether no match in the text includes a protected character.
