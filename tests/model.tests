@@ -1,10 +1,14 @@
 // Compares the package with a model that lists every version of a text.
 
-import fitter { Alphabet, FitError, Fitted, Fitter, Obstacle, Piece, Scoped, Substitution }
+import fitter { Alphabet, FitError, Fitted, Fitter, Obstacle, Piece, Substitution }
 import random
-import ./spans { Link, Span, random_pieces, random_scopes, spelled_out, unscoped }
+import ./spans { Entry, Link, Span, entries, random_pieces, random_scopes, spelled_out }
 
-// The device takes "a" and "é" in one unit, and "€" in two. It doesn't take the others.
+// The device takes "€" in two units, and the rest of these in one.
+const allowed: List<Text> = ["a", "é", "1", "€"]
+const alphabet = Alphabet.new(allowed.join(""), wide: "€")
+
+// What most of the tests draw from.
 const symbols: List<Text> = ["a", "é", "€", "x", "😀"]
 
 fn units(text: Str) -> Int { text.char_count() + text.count("€") }
@@ -12,10 +16,10 @@ fn units(text: Str) -> Int { text.char_count() + text.count("€") }
 // Returns each version of the text that the device accepts, with the least penalty that gives it.
 // `chain` is what led to this text. No chain has a needless cycle, since leaving that out is no
 // wider and costs no more.
-fn versions(listed: [Scoped], span: Span, chain: [Link] = []) -> Map<Text, Int> {
+fn versions(listed: [Entry], span: Span, chain: [Link] = []) -> Map<Text, Int> {
   var found = Map<Text, Int>()
   if span.text.is_empty() { found[""] = 0 }
-  for kept in ["a", "é", "€"] {
+  for kept in allowed {
     rest = span.without(kept) else continue
     for tail, penalty in versions(listed, rest, chain) { offer(edit found, kept + tail, penalty) }
   }
@@ -27,7 +31,7 @@ fn versions(listed: [Scoped], span: Span, chain: [Link] = []) -> Map<Text, Int> 
     tails = versions(listed, rest, chain)
     for head, head_penalty in versions(listed, replacement, chain + [link]) {
       for tail, tail_penalty in tails {
-        offer(edit found, head + tail, unscoped(entry).penalty + head_penalty + tail_penalty)
+        offer(edit found, head + tail, entry.substitution.penalty + head_penalty + tail_penalty)
       }
     }
   }
@@ -40,7 +44,7 @@ fn offer(edit found: Map<Text, Int>, version: Str, penalty: Int) {
 }
 
 // The character after the longest start of the text that can be written.
-fn obstacle(listed: [Scoped], span: Span) -> Obstacle {
+fn obstacle(listed: [Entry], span: Span) -> Obstacle {
   chars = span.text.char_list()
   for position in reverse 0..chars.size {
     start = Span { ..span, text: Text.from_chars(chars[..position]), after: chars[position] }
@@ -52,10 +56,8 @@ fn obstacle(listed: [Scoped], span: Span) -> Obstacle {
   panic("the empty start can be written")
 }
 
-const alphabet = Alphabet.new("aé", wide: "€")
-
 // Tries every budget that could matter, and returns the number of different answers that fitted.
-fn compare(listed: [Scoped], span: Span, fit: fn(Int) -> Fitted fails FitError) -> Int {
+fn compare(listed: [Entry], span: Span, fit: fn(Int) -> Fitted fails FitError) -> Int {
   text = span.text
   all = versions(listed, span)
   costs = all.map((version, penalty) => (penalty, units(version)))
@@ -86,17 +88,21 @@ fn compare(listed: [Scoped], span: Span, fit: fn(Int) -> Fitted fails FitError) 
   answers.size
 }
 
-fn random_text(edit rng: random.Rng, size: Int) -> Text {
+fn random_text(edit rng: random.Rng, size: Int, among: [Text] = symbols) -> Text {
   var text = ""
-  for _ in 0..size { text.add(symbols[rng.below(symbols.size)]) }
+  for _ in 0..size { text.add(among[rng.below(among.size)]) }
   text
 }
 
-fn random_table(edit rng: random.Rng, most: Int = 6) -> List<Substitution> {
+fn random_table(
+  edit rng: random.Rng,
+  most: Int = 6,
+  among: [Text] = symbols,
+) -> List<Substitution> {
   var substitutions = List<Substitution>()
   for _ in 0..rng.below(most + 1) {
-    from = random_text(edit rng, if rng.below(4) == 0 { 2 } else { 1 })
-    to = random_text(edit rng, rng.below(3))
+    from = random_text(edit rng, if rng.below(4) == 0 { 2 } else { 1 }, among)
+    to = random_text(edit rng, rng.below(3), among)
     substitutions.push(Substitution { from, to, penalty: rng.below(4) })
   }
 
@@ -109,7 +115,7 @@ test "it agrees with the model on random tables, which have cycles, overlaps and
     substitutions = random_table(edit rng)
     text = random_text(edit rng, rng.below(6))
     device = Fitter.new(alphabet, substitutions)
-    listed = substitutions.map(each => Scoped.anywhere(each))
+    listed = substitutions.map(substitution => Entry { substitution })
     answers = compare(listed, Span { text }, budget => device.fit(text, budget))
     if answers == 0 { unwritable += 1 }
     if answers >= 3 { with_trades += 1 }
@@ -126,7 +132,7 @@ test "it agrees with the model on whole words and protected pieces" {
     listed = random_scopes(edit rng, random_table(edit rng))
     pieces = random_pieces(edit rng, random_text(edit rng, rng.below(6)))
     device = Fitter.with_scopes(alphabet, listed)
-    answers = compare(listed, Span.of(pieces), budget => device.fit_pieces(pieces, budget))
+    answers = compare(entries(listed), Span.of(pieces), budget => device.fit_pieces(pieces, budget))
     if answers == 0 { unwritable += 1 }
     if answers >= 3 { with_trades += 1 }
   }
@@ -143,7 +149,7 @@ test "it agrees with the model when there's a catch-all" {
     to = List.filled_by(rng.below(3), _ => symbols[rng.below(3)]).join("")
     penalty = rng.below(4)
     device = Fitter.with_scopes(alphabet, listed).with_catch_all(to, penalty)
-    all = listed + spelled_out(symbols[3..], to, penalty)
+    all = entries(listed) + spelled_out(symbols[3..], to, penalty)
 
     text = random_text(edit rng, rng.below(5))
     answers = compare(all, Span { text }, budget => device.fit(text, budget))
@@ -157,6 +163,29 @@ test "it agrees with the model when there's a catch-all" {
   }
 
   expect unwritable >= 300 and with_trades >= 300
+}
+
+test "it agrees with the model when a catch-all meets digits" {
+  set_time_limit(120s)
+  among: List<Text> = ["1", "€", "٣", "x", "😀"]
+  var rng = random.new(4), stopped_by_a_digit = 0, with_trades = 0
+  for _ in 0..10_000 {
+    listed = random_scopes(edit rng, random_table(edit rng, 3, among))
+    to = random_text(edit rng, if rng.below(4) == 0 { 1 } else { 0 }, among[..2])
+    penalty = rng.below(4)
+    device = Fitter.with_scopes(alphabet, listed).with_catch_all(to, penalty)
+    all = entries(listed) + spelled_out(among[2..], to, penalty)
+
+    text = random_text(edit rng, rng.below(6), among)
+    answers = compare(all, Span { text }, budget => device.fit(text, budget))
+    if answers == 0 { stopped_by_a_digit += 1 }
+    if answers >= 2 { with_trades += 1 }
+
+    pieces = random_pieces(edit rng, text)
+    _ = compare(all, Span.of(pieces), budget => device.fit_pieces(pieces, budget))
+  }
+
+  expect stopped_by_a_digit >= 1000 and with_trades >= 300
 }
 
 // Returns the answer or the failure, in a form that can be compared.

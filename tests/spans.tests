@@ -10,13 +10,26 @@ pub data Span { before: Char = ' ', text: Text, after: Char = ' ', protected: Li
 // A substitution that a chain has used, and the neighbours that it had.
 pub data Link { index: Int, before: Char, after: Char }
 
-// These are all the word characters among the models' symbols.
-fn is_word(char: Char) -> Bool { char is 'a'..='z' | 'é' }
+// A substitution, and the neighbours that rule it out.
+pub data Entry {
+  substitution: Substitution,
+  avoids_words: Bool = false,
+  avoids_digits: Bool = false,
+}
 
-pub fn unscoped(entry: Scoped) -> Substitution {
-  match entry {
-    :anywhere(substitution) | :whole_word(substitution) => substitution
-  }
+// These are all the digits and word characters among the models' symbols.
+fn is_digit(char: Char) -> Bool { char is '1' | '٣' }
+fn is_word(char: Char) -> Bool { char is 'a'..='z' | 'é' or is_digit(char) }
+
+pub fn entries(listed: [Scoped]) -> List<Entry> {
+  listed.map(each => match each {
+    :anywhere(substitution) => Entry { substitution }
+    :whole_word(substitution) => Entry { substitution, avoids_words: true }
+  })
+}
+
+fn Entry.avoids(self, neighbour: Char) -> Bool {
+  (@avoids_words and is_word(neighbour)) or (@avoids_digits and is_digit(neighbour))
 }
 
 pub fn Span.of(pieces: [Piece]) -> Span {
@@ -42,33 +55,33 @@ pub fn Span.without(self, start: Str) -> Span? {
 }
 
 // The replacement and what's left of the span, if the substitution may be used at its start.
-pub fn Span.replaced(self, entry: Scoped) -> (Span, Span)? {
-  Substitution { from, to, penalty: _ } = unscoped(entry)
+pub fn Span.replaced(self, entry: Entry) -> (Span, Span)? {
+  Substitution { from, to, penalty: _ } = entry.substitution
   rest = try @without(from)
   after = rest.text.chars.first() else @after
   if @protected.first_items(from.char_count()).has(true) { return none }
-  if entry is :whole_word(_) and (is_word(@before) or is_word(after)) { return none }
+  if entry.avoids(@before) or entry.avoids(after) { return none }
   (Span { before: @before, text: to, after }, rest)
 }
 
-// Whether the chain has used this substitution already, with no word character that this use lacks.
+// Whether the chain has used this substitution already, with neighbours that ruled out no more.
 // All that this use can lead to was open to that one, so the cycle between them can be left out.
-pub fn Link.repeats(self, chain: [Link], listed: [Scoped]) -> Bool {
-  if listed.all(entry => entry is :anywhere(_)) {
-    return chain.any(earlier => earlier.index == @index)
-  }
-
+pub fn Link.repeats(self, chain: [Link], listed: [Entry]) -> Bool {
   chain.any(earlier => {
-    earlier.index == @index
-      and (is_word(@before) or not is_word(earlier.before))
-      and (is_word(@after) or not is_word(earlier.after))
+    earlier.index == @index and listed.all(entry => {
+      (entry.avoids(@before) or not entry.avoids(earlier.before))
+        and (entry.avoids(@after) or not entry.avoids(earlier.after))
+    })
   })
 }
 
-// To the models, a catch-all is an ordinary substitution for each symbol that the device doesn't
-// allow. They're listed after all the others.
-pub fn spelled_out(strays: [Text], to: Str, penalty: Int) -> List<Scoped> {
-  strays.map(from => Scoped.anywhere(Substitution { from, to, penalty }))
+// To the models, a catch-all is a substitution for each symbol that the device doesn't allow.
+// They're listed after all the others.
+pub fn spelled_out(strays: [Text], to: Str, penalty: Int) -> List<Entry> {
+  strays.map(from => Entry {
+    substitution: Substitution { from, to, penalty },
+    avoids_digits: to.is_empty(),
+  })
 }
 
 // Marks about one substitution in three as whole-word.

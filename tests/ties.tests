@@ -1,8 +1,8 @@
 // Holds `fit` to the tie rule in NOTES.md, with a model that ranks versions as that rule reads.
 
-import fitter { Alphabet, FitError, Fitted, Fitter, Scoped, Substitution }
+import fitter { Alphabet, FitError, Fitted, Fitter, Substitution }
 import random
-import ./spans { Link, Span, random_pieces, random_scopes, spelled_out, unscoped }
+import ./spans { Entry, Link, Span, entries, random_pieces, random_scopes, spelled_out }
 
 // The device takes "a", "-" and "c" in one unit, and "€" in two. Half the symbols are letters.
 const alphabet = Alphabet.new("a-c", wide: "€")
@@ -38,7 +38,7 @@ fn joined(head: Version, tail: Version) -> Version {
 
 // Returns the best version of each width and length of chain. `used` is the chain that led to this
 // text. None has a needless cycle, since leaving that out is no wider, no dearer, and shorter.
-fn versions(listed: [Scoped], span: Span, used: [Link] = []) -> List<Version> {
+fn versions(listed: [Entry], span: Span, used: [Link] = []) -> List<Version> {
   if span.text.is_empty() {
     return [Version { text: "", width: 0, penalty: 0, chain: 0, choices: [] }]
   }
@@ -55,7 +55,7 @@ fn versions(listed: [Scoped], span: Span, used: [Link] = []) -> List<Version> {
     if link.repeats(used, listed) { continue }
     tails = versions(listed, rest, used)
     for replacement in versions(listed, inner, used + [link]) {
-      head = replacing(index, unscoped(entry).penalty, replacement)
+      head = replacing(index, entry.substitution.penalty, replacement)
       for tail in tails { all.push(joined(head, tail)) }
     }
   }
@@ -69,7 +69,7 @@ fn versions(listed: [Scoped], span: Span, used: [Link] = []) -> List<Version> {
 fn compare_both(edit rng: random.Rng, substitutions: [Substitution], text: Str) {
   plain = Fitter.new(alphabet, substitutions)
   compare(
-    substitutions.map(each => Scoped.anywhere(each)),
+    substitutions.map(substitution => Entry { substitution }),
     Span { text },
     budget => plain.fit(text, budget),
   )
@@ -77,11 +77,11 @@ fn compare_both(edit rng: random.Rng, substitutions: [Substitution], text: Str) 
   listed = random_scopes(edit rng, substitutions)
   pieces = random_pieces(edit rng, text)
   scoped = Fitter.with_scopes(alphabet, listed)
-  compare(listed, Span.of(pieces), budget => scoped.fit_pieces(pieces, budget))
+  compare(entries(listed), Span.of(pieces), budget => scoped.fit_pieces(pieces, budget))
 }
 
 // Tries each budget that could matter.
-fn compare(listed: [Scoped], span: Span, fit: fn(Int) -> Fitted fails FitError) {
+fn compare(listed: [Entry], span: Span, fit: fn(Int) -> Fitted fails FitError) {
   all = versions(listed, span)
   cheapest = all.min_by(each => (each.penalty, each.width)) else return
   for budget in 0..=cheapest.width {
@@ -152,7 +152,7 @@ test "it picks the model's winner when there's a catch-all" {
     device = Fitter.with_scopes(alphabet, listed).with_catch_all(to, penalty)
     pieces = random_pieces(edit rng, random_text(edit rng, symbols, 1 + rng.below(5)))
     compare(
-      listed + spelled_out(symbols[allowed.size..], to, penalty),
+      entries(listed) + spelled_out(symbols[allowed.size..], to, penalty),
       Span.of(pieces),
       budget => device.fit_pieces(pieces, budget),
     )
