@@ -6,7 +6,7 @@
    is kept, so that text is still refused, and a payment reference is never sent with a "?" in it.
 
 ## Rules that must always hold
-They hold for plain text and for pieces. A "choice" is one that rules 8 to 10 allow.
+They hold for plain text and for pieces. A "choice" is one that rules 8 to 11 allow.
 1. The device is never sent a character that it doesn't accept.
 2. The output never takes more units than the budget.
 3. The output is my text, changed only by substitutions that I listed and by my catch-all, and its
@@ -20,6 +20,7 @@ They hold for plain text and for pieces. A "choice" is one that rules 8 to 10 al
 8. Every protected piece comes out exactly as I gave it, in its place, or the text is refused.
 9. A whole-word substitution is never used next to a word character, at any step of a chain.
 10. The catch-all never replaces a character that the device allows, at any step of a chain.
+11. An empty catch-all never deletes a character next to a digit, at any step of a chain.
 
 ## Other rules
 - A word character is a Unicode letter, mark or decimal digit (L, M or Nd), whether or not the
@@ -32,8 +33,11 @@ They hold for plain text and for pieces. A "choice" is one that rules 8 to 10 al
 - A protected piece counts toward the budget. If the device doesn't allow one of its characters, the
   text is unwritable, even if a substitution for it is listed or there's a catch-all.
 - The catch-all is one more substitution, listed last. It matches any one character that the device
-  doesn't allow, whatever its neighbours, in the text or in a replacement. Its own replacement can be
-  rewritten, and has the neighbours of the character that it replaced.
+  doesn't allow, in the text or in a replacement. Its own replacement can be rewritten, and has the
+  neighbours of the character that it replaced.
+- An empty catch-all isn't used where either neighbour is a decimal digit (Nd) of any script. Listed
+  substitutions still apply there. So does a catch-all that isn't empty, even if my substitutions
+  then delete its replacement.
 - A fitter has at most one catch-all. Giving it another replaces the first.
 - A catch-all is refused if its penalty is negative, or else for the first character of its
   replacement that the device doesn't allow, even if that character has a substitution.

@@ -103,6 +103,10 @@ It's one more choice, also for a character that has a substitution, so give it a
 it a last resort. It works with whole words and pieces too, but never touches a protected piece, so a
 stray character in one still stops the text.
 
+An empty catch-all deletes stray characters, but never one that's next to a digit. So "3×4" is
+refused, and doesn't become "34". List a substitution for what you expect there, such as a line break
+to a space.
+
 ## Calls
 | Call | What it does |
 |-|-|
@@ -143,10 +147,13 @@ stray character in one still stops the text.
   the budget, and are neighbours like any others. One that the device doesn't allow makes the text
   unwritable, even if it has a substitution. An empty piece has no effect.
 - A catch-all counts as one more substitution, listed last. It matches any one character that the
-  device doesn't allow, whatever its neighbours, so an emoji made of two code points gives "??". Its
-  `to` can be several characters, or empty, and can be rewritten like any other.
+  device doesn't allow, so an emoji made of two code points gives "??". Its `to` can be several
+  characters, or empty, and can be rewritten like any other.
 - It also matches in a replacement. So with "Nummer" to "№" on a device that has no "№", a tight
   budget can turn "Nummer" into "?".
+- An empty catch-all isn't used where either neighbour is a decimal digit, of any script. Listed
+  substitutions still apply there. So does a catch-all that isn't empty, even if your substitutions
+  then delete its replacement.
 
 ## Speed
 With an ordinary table, a line or a message of 160 characters takes under a millisecond. If the least
@@ -162,8 +169,8 @@ Three things cost more:
   took 0.3 s, and one of 4,000 took 8 s. A table of 200 substitutions that was built to be slow took
   15 s at a budget of 160. With no budget, a few dozen that each double the text can fill any memory.
   So if the substitutions come from strangers, give a real budget, and limit the call's CPU time too
-  (`stet doc TASKS.limits`). If any substitution is whole-word, a chain may be searched up to four
-  times, once for each kind of neighbours that it has.
+  (`stet doc TASKS.limits`). With whole words or an empty catch-all, a chain may be searched up to
+  four times, once for each kind of neighbours that it has. With both, it's up to nine.
 
 ## What's proved
 For every alphabet, list of substitutions, text or list of pieces, and budget, with any catch-all or
@@ -177,14 +184,16 @@ none:
   by the text as it was given, so "up and go" can still become "up+go" if spaces may be dropped.
 - The catch-all replaces one character at a time, and never one that the device allows. Allowed text
   can still reach it through your substitutions, as when "Nummer" becomes "№" and then "?".
+- An empty catch-all never deletes a character next to a digit, at any step of a chain. That too goes
+  by the text as it was given, and your own substitutions can still delete one.
 - No other choice of substitutions, with the catch-all or without it, fits with a lower total penalty.
 - Text that's already allowed and within the budget comes back unchanged. For any other text, no
   version with the same penalty is narrower.
 - A text is refused only for the reasons under "Calls". If it's too long, some version takes exactly
   `smallest` units, and none takes fewer.
 - An `Obstacle` is at the furthest position that the text can be written up to.
-- With a catch-all, the only character that can stop a text is a protected one that the device
-  doesn't allow. The text can still be too long.
+- With a catch-all, a character can stop a text only if the device doesn't allow it, and either it's
+  protected, or the catch-all is empty and it's next to a digit. The text can still be too long.
 - `Alphabet.new`, `measure`, `Fitter.new`, `Fitter.with_scopes`, `with_catch_all`, `fit` and
   `fit_pieces` always finish and never panic, whatever cycles the substitutions have.
 - `Fitter.new` and `Fitter.with_scopes` refuse a list exactly when it has an empty `from` or a
@@ -207,7 +216,8 @@ The proofs stop here:
   characters, with and without whole words, pieces and a catch-all.
 - That `Plan`'s definitions match "How substitutions apply". tests/model.tests compares `fit` with a
   model that lists every version of a text without them, on 15,000 random tables, on 15,000 more
-  with whole words and pieces, and on 10,000 of up to four substitutions with a catch-all.
+  with whole words and pieces, on 10,000 of up to four substitutions with a catch-all, and on 10,000
+  of up to three with a catch-all and digits.
 - Which characters are word characters. src/passages.tests checks every code point against its
   category in Stet's `unicode` package (Unicode 17).
 - That a list of free pieces gives the very same answer as the joined text.

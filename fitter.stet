@@ -8,8 +8,8 @@ import ./src/frontiers { Candidate, too_large }
 import ./src/passages { Passage, chars_of, flags_of }
 import ./src/plans { Plan }
 import ./src/promises {
-  catches_only_strays, keeps_clear_of_digits, keeps_pieces, keeps_words_whole, permitted_exactly,
-  pieces_are_kept, strays_are_all_it_catches,
+  catches_only_strays, is_digit, keeps_clear_of_digits, keeps_pieces, keeps_words_whole,
+  permitted_exactly, pieces_are_kept, strays_are_all_it_catches,
 }
 import ./src/rules { Rulebook }
 import ./src/search { catch_all_gets_past, obstacle, search }
@@ -97,7 +97,8 @@ pub fn Fitter.with_scopes(take alphabet: Alphabet, listed: [Scoped]) -> Fitter
 }
 
 // Returns the fitter with a catch-all, in place of any that it had. That's one more substitution,
-// listed last, which replaces any one character that the device doesn't allow with `to`.
+// listed last, which replaces any one character that the device doesn't allow with `to`. If `to` is
+// empty, it isn't used next to a digit.
 pub fn Fitter.with_catch_all(take self, to: Str, penalty: Int) -> Fitter fails InvalidCatchAll {
   claim fails == (penalty < 0 or not (old @alphabet).allows(to.char_list()))
   claim if fails problem { problem.describes(old @alphabet, to.char_list(), penalty) }
@@ -165,8 +166,8 @@ pub fn Fitter.fit(self, text: Str, budget: Int) -> Fitted fails FitError {
           and @costs_at_least(original, budget, too_large)))
   }
 
-  // With a catch-all, no character stops the text.
-  claim if fails :unwritable(_) { not @book.has_catch_all }
+  // With a catch-all, a character stops the text only if deleting it might change a number.
+  claim if fails :unwritable(found) and @book.has_catch_all { @is_stray_by_digit(original, found) }
 
   claim never panics
   claim terminates
@@ -221,8 +222,11 @@ pub fn Fitter.fit_pieces(self, pieces: [Piece], budget: Int) -> Fitted fails Fit
           and @costs_at_least(original, budget, too_large)))
   }
 
-  // With a catch-all, only a protected character that isn't allowed stops the text.
-  claim if fails :unwritable(found) and @book.has_catch_all { @is_protected_stray(original, found) }
+  // With a catch-all, a character that isn't allowed stops the text only if it's protected, or if
+  // deleting it might change a number.
+  claim if fails :unwritable(found) and @book.has_catch_all {
+    @is_protected_stray(original, found) or @is_stray_by_digit(original, found)
+  }
 
   claim never panics
   claim terminates
@@ -259,7 +263,7 @@ fn Fitter.fit_marked(self, text: Str, protected: [Bool], budget: Int) -> Fitted 
 
 // The first two searches take linear time, and settle the matter unless the budget forces a trade.
 fn Fitter.choose(self, text: Passage, budget: Int) -> Candidate fails FitError {
-  proved require budget < too_large
+  proved require budget < too_large and not text.edges.touch_a_digit()
   claim if succeeds {
     @can_write(text, result.plan)
       and result.cost.width == @width(text, result.plan)
@@ -277,7 +281,10 @@ fn Fitter.choose(self, text: Passage, budget: Int) -> Candidate fails FitError {
   }
 
   claim if fails :unwritable(found) { @is_unwritable(text) and @is_stopped_by(text, found) }
-  claim if fails :unwritable(found) and @book.has_catch_all { @is_protected_stray(text, found) }
+  claim if fails :unwritable(found) and @book.has_catch_all {
+    @is_protected_stray(text, found) or @is_stray_by_digit(text, found)
+  }
+
   claim if fails :overflow {
     not @is_unwritable(text) and @needs_at_least(text, too_large)
   }
@@ -327,6 +334,15 @@ spec fn Fitter.is_stopped_by(self, text: Passage, found: Obstacle) -> Bool {
 
 spec fn Fitter.is_protected_stray(self, text: Passage, found: Obstacle) -> Bool {
   text.protected.get(found.position) == true and @alphabet.width_of(found.char) is none
+}
+
+// Whether the catch-all is empty, and this character isn't allowed and is next to a digit.
+spec fn Fitter.is_stray_by_digit(self, text: Passage, found: Obstacle) -> Bool {
+  @book.rules.last() is some(rule)
+    and rule.to.is_empty()
+    and @alphabet.width_of(found.char) is none
+    and (is_digit(text.chars.get(found.position - 1))
+      or is_digit(text.chars.get(found.position + 1)))
 }
 
 spec fn Fitter.needs_at_least(self, text: Passage, units: Int) -> Bool {

@@ -183,12 +183,15 @@ proof fn extending_by_rule(
   }
 }
 
-// With a catch-all, a plan can get past any character that's allowed or free.
+// With a catch-all, a plan can get past any character that's allowed or free, unless the catch-all
+// is empty and the character is next to a digit.
 pub proof fn catch_all_gets_past(alphabet: Alphabet, rules: [Rule], text: Passage, at: Size) {
   require at < text.chars.size, is_writable(alphabet, rules, text.up_to(at))
   claim if rules.last() is some(rule)
       and rule.is_catch_all_for(alphabet)
-      and (alphabet.width_of(text.chars[at]) is not none or text.protected.get(at) != true) {
+      and (alphabet.width_of(text.chars[at]) is not none
+        or (text.protected.get(at) != true
+          and not (rule.to.is_empty() and text.edges_of(at, at + 1).touch_a_digit()))) {
     is_writable(alphabet, rules, text.up_to(at + 1))
   }
 
@@ -196,7 +199,7 @@ pub proof fn catch_all_gets_past(alphabet: Alphabet, rules: [Rule], text: Passag
     extending_by_char(alphabet, rules, text, at)
   } else if rules.last() is some(rule)
       and rule.is_catch_all_for(alphabet)
-      and text.protected.get(at) != true {
+      and applies(rules, rules.size - 1, text, at) {
     last = rules.size - 1
     prove Plan.unchanged.writes(
       alphabet,

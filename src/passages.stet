@@ -18,10 +18,14 @@ pub fn is_word_char(char: Char) -> Bool {
     or unicode.category(char) is :nonspacing_mark | :spacing_mark | :enclosing_mark
 }
 
-// Whether some characters have a word character as their neighbour, on each side.
-pub data Edges { word_before: Bool = false, word_after: Bool = false }
+// What a character is to a match that's next to it. A digit is a word character too.
+pub type Neighbour = other | word | digit
 
-pub fn Edges.touch_a_word(self) -> Bool { @word_before or @word_after }
+// The neighbours of some characters.
+pub data Edges { before: Neighbour = :other, after: Neighbour = :other }
+
+pub fn Edges.touch_a_word(self) -> Bool { @before != :other or @after != :other }
+pub fn Edges.touch_a_digit(self) -> Bool { @before == :digit or @after == :digit }
 
 // The user's text, or a rule's replacement.
 pub data Passage {
@@ -37,13 +41,15 @@ pub data Passage {
 // Returns the neighbours of the characters in this range.
 pub fn Passage.edges_of(self, start: Size, end: Int) -> Edges {
   Edges {
-    word_before: if @chars.get(start - 1) is some(char) {
-      is_word_char(char)
-    } else {
-      @edges.word_before
-    },
-    word_after: if @chars.get(end) is some(char) { is_word_char(char) } else { @edges.word_after },
+    before: @neighbour_at(start - 1) else @edges.before,
+    after: @neighbour_at(end) else @edges.after,
   }
+}
+
+// Returns what the character at this position counts as, or none if it's outside the passage.
+fn Passage.neighbour_at(self, at: Int) -> Neighbour? {
+  char = try @chars.get(at)
+  if unicode.is_digit(char) { :digit } else if is_word_char(char) { :word } else { :other }
 }
 
 // Whether none of the characters in this range is protected.

@@ -6,7 +6,7 @@ import unicode
 import ./alphabet { Alphabet }
 import ./passages { Edges, Passage, Piece, chars_of, flags_of, is_word_char }
 import ./plans { Change, Plan }
-import ./rules { Rule, matches, minds_neighbours }
+import ./rules { Rule, matches, minded_by }
 
 spec fn is_word(neighbour: Char?) -> Bool { neighbour is some(char) and is_word_char(char) }
 
@@ -29,7 +29,9 @@ pub spec fn keeps_words_whole(
     and keeps_words_whole(rules, before, text, after, change.rest)
 }
 
-spec fn is_digit(neighbour: Char?) -> Bool { neighbour is some(char) and unicode.is_digit(char) }
+pub spec fn is_digit(neighbour: Char?) -> Bool {
+  neighbour is some(char) and unicode.is_digit(char)
+}
 
 // Whether an empty catch-all deletes no character next to a digit, at any step of a chain. `before`
 // and `after` are the text's own neighbours, if it's a replacement that has any.
@@ -60,7 +62,7 @@ spec fn spares(rules: [Rule], protected: [Bool], plan: Plan) -> Bool {
     and spares(rules, protected, change.rest)
 }
 
-// A plan is permitted exactly if it follows those two rules, so the search leaves out no other.
+// A plan is permitted exactly if it follows those three rules, so the search leaves out no other.
 pub proof fn permitted_exactly(
   rules: [Rule],
   before: Char?,
@@ -68,12 +70,19 @@ pub proof fn permitted_exactly(
   after: Char?,
   plan: Plan,
 ) {
-  require if minds_neighbours(rules) {
-    text.edges.word_before == is_word(before) and text.edges.word_after == is_word(after)
+  require if minded_by(rules).words {
+    (text.edges.before != :other) == is_word(before)
+      and (text.edges.after != :other) == is_word(after)
+  }
+
+  require if minded_by(rules).digits {
+    (text.edges.before == :digit) == is_digit(before)
+      and (text.edges.after == :digit) == is_digit(after)
   }
 
   claim plan.is_permitted(rules, text)
     == (keeps_words_whole(rules, before, text.chars, after, plan)
+      and keeps_clear_of_digits(rules, before, text.chars, after, plan)
       and spares(rules, text.protected, plan))
 
   if plan is :changed(change) and matches(rules, change.rule, text.chars, change.at) {

@@ -1,7 +1,7 @@
 // The user's substitutions, checked and indexed for the search.
 
 import ./alphabet { Alphabet }
-import ./passages { Edges, Passage }
+import ./passages { Edges, Neighbour, Passage }
 
 // Replacing `from` with `to` adds `penalty` to the damage. An empty `to` deletes it.
 // A new field would break callers' patterns, even if it had a default.
@@ -81,6 +81,32 @@ pub fn Pattern.size(self) -> Size {
 pub data Rule { from: Pattern, to: List<Char>, penalty: Amount, is_whole_word: Bool = false }
   where from.size() > 0
 
+fn Rule.is_empty_catch_all(self) -> Bool { @from is :stray(_) and @to.is_empty() }
+
+// The kinds of neighbour that rule out some rule in a table.
+pub data Minded { words: Bool, digits: Bool }
+
+pub spec fn minded_by(rules: [Rule]) -> Minded {
+  Minded {
+    words: rules.any(rule => rule.is_whole_word),
+    digits: rules.any(rule => rule.is_empty_catch_all()),
+  }
+}
+
+// Keeps only what the table can tell apart, so that no replacement is searched twice for neighbours
+// that make no difference to it.
+fn Minded.reduce(self, edges: Edges) -> Edges {
+  Edges { before: @reduce_one(edges.before), after: @reduce_one(edges.after) }
+}
+
+fn Minded.reduce_one(self, neighbour: Neighbour) -> Neighbour {
+  match neighbour {
+    :digit if @digits => :digit
+    :digit | :word if @words => :word
+    else => :other
+  }
+}
+
 // A rule, and the neighbours of its match. Together they decide what its replacement can become.
 pub data Use { rule: Size, edges: Edges }
 
@@ -100,9 +126,9 @@ pub type Rulebook {
   // The most characters that one step uses up. It's at least 1, for a character that's kept.
   pub readonly longest_step: Size,
 
-  has_whole_words: Bool,
+  minded: Minded,
 }
-  claim @has_whole_words == minds_neighbours(@rules)
+  claim @minded == minded_by(@rules)
   claim @longest_step >= 1 and every rule in @rules { rule.from.size() <= @longest_step }
   claim is_indexed(@rules, @by_first_char)
   claim if @has_catch_all { @rules.last() is some(rule) and not rule.is_whole_word }
@@ -120,8 +146,6 @@ spec fn is_indexed(rules: [Rule], by_first_char: Map<Char, List<Size>>) -> Bool 
       every index in indexes { index < rules.size }
     }
 }
-
-pub spec fn minds_neighbours(rules: [Rule]) -> Bool { rules.any(rule => rule.is_whole_word) }
 
 pub spec fn Rule.is_for(self, substitution: Substitution) -> Bool {
   @from is :exactly(chars)
@@ -155,20 +179,20 @@ pub spec fn applies(rules: [Rule], index: Int, text: Passage, at: Int) -> Bool {
   matches(rules, index, text.chars, at) and rules[index].may_replace(text, at)
 }
 
-// Whether a match at this position is free, and is a whole word if it has to be.
+// Whether a match at this position is free, and has no neighbour that rules it out.
 fn Rule.may_replace(self, text: Passage, at: Size) -> Bool {
   end = at + @from.size()
-  text.is_free(at, end) and not (@is_whole_word and text.edges_of(at, end).touch_a_word())
+  text.is_free(at, end)
+    and not (@is_whole_word and text.edges_of(at, end).touch_a_word())
+    and not (@is_empty_catch_all() and text.edges_of(at, end).touch_a_digit())
 }
 
-// The use of a rule that matches at this position. Neighbours only matter to whole-word rules, so
-// a table that has none leaves them out, and each replacement is searched once and not four times.
+// The use of a rule that matches at this position.
 pub spec fn use_at(rules: [Rule], index: Size, text: Passage, at: Size) -> Use {
-  if not (minds_neighbours(rules) and matches(rules, index, text.chars, at)) {
-    return Use { rule: index, edges: Edges {} }
-  }
+  if not matches(rules, index, text.chars, at) { return Use { rule: index, edges: Edges {} } }
 
-  Use { rule: index, edges: text.edges_of(at, at + rules[index].from.size()) }
+  edges = text.edges_of(at, at + rules[index].from.size())
+  Use { rule: index, edges: minded_by(rules).reduce(edges) }
 }
 
 // Whether the list has the use of every rule that applies anywhere in the text.
@@ -237,8 +261,8 @@ pub fn Rulebook.new(substitutions: [Substitution], whole_words: [Bool] = []) -> 
     })
   }
 
-  has_whole_words = rules.any(rule => rule.is_whole_word)
-  Rulebook { rules, has_catch_all: false, by_first_char, longest_step, has_whole_words }
+  minded = Minded { words: rules.any(rule => rule.is_whole_word), digits: false }
+  Rulebook { rules, has_catch_all: false, by_first_char, longest_step, minded }
 }
 
 // Lists a catch-all last, in place of any that's there.
@@ -253,6 +277,7 @@ pub fn Rulebook.set_catch_all(edit self, alphabet: Alphabet, to: Str, penalty: I
   rule = Rule { from: :stray(alphabet), to: chars, penalty: amount }
   if @has_catch_all { @rules[@rules.size - 1] = rule } else { @rules.push(rule) }
   @has_catch_all = true
+  @minded.digits = to.is_empty()
 }
 
 // Returns the rules that apply at this position, in the order they were listed.
@@ -289,8 +314,8 @@ pub fn Rulebook.use_of(self, index: Size, text: Passage, at: Size) -> Use {
   proved require matches(@rules, index, text.chars, at)
   claim result == use_at(@rules, index, text, at)
 
-  edges = if @has_whole_words {
-    text.edges_of(at, at + @rules[index].from.size())
+  edges = if @minded.words or @minded.digits {
+    @minded.reduce(text.edges_of(at, at + @rules[index].from.size()))
   } else {
     Edges {}
   }
@@ -306,13 +331,13 @@ pub fn Rulebook.reachable_from(self, text: Passage) -> List<Use> {
   var found = Set<Use>(), done: Size = 0
   @add_matches(text, edit found)
   while done < found.size {
-    decreases 4 * @rules.size - done
+    decreases 9 * @rules.size - done
     invariant every use in found.keys() { use.rule < @rules.size }
     invariant every i in 0..done {
       has_matches(found.keys(), @rules, found.keys()[i].replacement(@rules))
     }
 
-    proof pigeonhole_in_range(found.keys(), use => use.number(), 0, 4 * @rules.size)
+    proof pigeonhole_in_range(found.keys(), use => use.number(), 0, 9 * @rules.size)
     next = found.key_at(done)
     @add_matches(next.replacement(@rules), edit found)
     done += 1
@@ -321,10 +346,8 @@ pub fn Rulebook.reachable_from(self, text: Passage) -> List<Use> {
   found.keys()
 }
 
-// Numbers the four uses that each rule can have.
-spec fn Use.number(self) -> Int {
-  4 * @rule + (if @edges.word_before { 2 } else { 0 }) + (if @edges.word_after { 1 } else { 0 })
-}
+// Numbers the nine uses that each rule can have.
+spec fn Use.number(self) -> Int { 9 * @rule + 3 * Int(@edges.before) + Int(@edges.after) }
 
 // For each use, returns those of the given ones whose replacement offers it.
 pub fn Rulebook.users_among(self, given: [Use]) -> Map<Use, List<Use>> {

@@ -41,13 +41,20 @@ test "a rule's users are those in whose replacement it matches" {
   expect users.size == 2 and users[plain(1)] == [0, 2].map(plain) and users[plain(2)] == [plain(0)]
 }
 
-test "uses are told apart by their neighbours only if some rule is whole-word" {
+test "uses are told apart by their neighbours only where some rule minds the difference" {
   substitutions = [deletion("a"), deletion("x")]
-  chars = "a ab ba".char_list()
+  chars = "a ab ba a1".char_list()
   expect Rulebook.new(substitutions).reachable_from(Passage { chars }) == [plain(0)]
   expect Rulebook.new(substitutions, [false, true]).reachable_from(Passage { chars }) == [
     plain(0),
-    Use { rule: 0, edges: Edges { word_after: true } },
-    Use { rule: 0, edges: Edges { word_before: true } },
+    Use { rule: 0, edges: Edges { after: :word } },
+    Use { rule: 0, edges: Edges { before: :word } },
   ]
+
+  var book = Rulebook.new(substitutions)
+  book.set_catch_all(Alphabet.new("ab1 "), "", 1)
+  expect book.reachable_from(Passage { chars })
+    == [plain(0), Use { rule: 0, edges: Edges { after: :digit } }]
+  book.set_catch_all(Alphabet.new("ab1 "), "b", 1)
+  expect book.reachable_from(Passage { chars }) == [plain(0)]
 }
