@@ -390,3 +390,47 @@ test "a catch-all that isn't empty is used next to a digit, even if it's then de
     position: 1,
   })
 }
+
+test "a soft hyphen or a joiner doesn't end a word, though a hyphen does" {
+  hidden = each("\u{ad}", "\u{200c}", "\u{200d}", "\u{2060}")
+  bank = payments([word("and", "+", 2), anywhere(hidden, "", 0)])
+  expect bank.fit("Rol{hidden}and", 6) == fitted("Roland", 6, 0)
+  expect bank.fit("Rol{hidden}and", 5) fails :too_long(6)
+  expect bank.fit(each("and{hidden}", "{hidden}and"), 2) fails :too_long(3)
+  expect bank.fit("a-and-b", 5) == fitted("a-+-b", 5, 2)
+}
+
+test "an apostrophe inside a name doesn't end a word, though a quotation mark does" {
+  bank = payments([word("or", "/", 2), anywhere("’", "'", 0)])
+  mark = each("'", "’")
+  expect bank.fit("Cote d{mark}or or Lyon", 16) == fitted("Cote d'or / Lyon", 16, 2)
+  expect bank.fit("Cote d{mark}or or Lyon", 15) fails :too_long(16)
+  expect bank.fit("say {mark}or{mark}", 7) == fitted("say '/'", 7, 2)
+}
+
+test "an apostrophe joins letters, marks and digits, even protected ones, and nothing else" {
+  bank = payments([word("or", "/", 2), anywhere("\u{301}", "", 0), anywhere("\u{ad}", "", 0)])
+  expect bank.fit(each("or's", "e\u{301}'or", "5'or"), 3) fails :too_long(4)
+  expect bank.fit_pieces([:protected("d"), :free("'"), :free("or")], 3) fails :too_long(4)
+  expect bank.fit("d\u{ad}'or", 3) == fitted("d'/", 3, 2)
+  expect bank.fit("d''or", 4) == fitted("d''/", 4, 2)
+}
+
+test "both sides of an apostrophe have to be in the text, or both in one replacement" {
+  bank = payments([
+    word("or", "/", 2),
+    anywhere("①", "d'or", 0),
+    anywhere("②", "'or", 0),
+    anywhere("③", "or", 0),
+    anywhere("é", "or", 0),
+  ])
+  expect bank.fit("①", 3) fails :too_long(4)
+  expect bank.fit("d'é", 3) fails :too_long(4)
+  expect bank.fit(each("d②", "d'③"), 3) == fitted("d'/", 3, 2)
+}
+
+test "a start of unwritable text that ends in an apostrophe is judged by what follows it" {
+  bank = payments([word("é", "e", 1)])
+  expect bank.fit("é'ß", 99) fails :unwritable(Obstacle { char: 'é', position: 0 })
+  expect bank.fit("é'#", 99) fails :unwritable(Obstacle { char: '#', position: 2 })
+}
