@@ -137,7 +137,7 @@ pub fn Fitter.fit(self, text: Str, budget: Int) -> Fitted fails FitError {
   claim if succeeds {
     any plan: Plan {
       @can_write(original, plan)
-        and keeps_words_whole(@book.rules, none, original.chars, none, plan)
+        and keeps_words_whole(@book.rules, false, original.chars, false, plan)
         and catches_only_strays(@alphabet, @book.rules, original.chars, plan)
         and keeps_clear_of_digits(@book.rules, none, original.chars, none, plan)
         and result.text.char_list() == plan.output(@book.rules, original.chars, 0)
@@ -192,7 +192,7 @@ pub fn Fitter.fit_pieces(self, pieces: [Piece], budget: Int) -> Fitted fails Fit
   claim if succeeds {
     any plan: Plan {
       @can_write(original, plan)
-        and keeps_words_whole(@book.rules, none, original.chars, none, plan)
+        and keeps_words_whole(@book.rules, false, original.chars, false, plan)
         and catches_only_strays(@alphabet, @book.rules, original.chars, plan)
         and keeps_clear_of_digits(@book.rules, none, original.chars, none, plan)
         and keeps_pieces(@book.rules, pieces, plan)
@@ -255,7 +255,7 @@ fn Fitter.fit_marked(self, text: Str, protected: [Bool], budget: Int) -> Fitted 
   best = @choose(Passage { chars, protected }, min(budget, too_large - 1))
   if best.cost.penalty == too_large { fail :overflow }
 
-  proof permitted_exactly(@book.rules, none, original, none, best.plan)
+  proof permitted_exactly(@book.rules, none, false, original, none, false, best.plan)
   proof strays_are_all_it_catches(@alphabet, @book.rules, chars, 0, best.plan)
   output = Text.from_chars(plans.apply(@book.rules, chars, best.plan))
   Fitted { text: output, width: best.cost.width, penalty: best.cost.penalty }

@@ -11,8 +11,7 @@ pub fn Piece.text(self) -> Str {
   }
 }
 
-// Whether it's a letter, a mark or a decimal digit.
-pub fn is_word_char(char: Char) -> Bool {
+pub fn is_letter_mark_or_digit(char: Char) -> Bool {
   unicode.is_letter(char)
     or unicode.is_digit(char)
     or unicode.category(char) is :nonspacing_mark | :spacing_mark | :enclosing_mark
@@ -49,7 +48,13 @@ pub fn Passage.edges_of(self, start: Size, end: Int) -> Edges {
 // Returns what the character at this position counts as, or none if it's outside the passage.
 fn Passage.neighbour_at(self, at: Int) -> Neighbour? {
   char = try @chars.get(at)
-  if unicode.is_digit(char) { :digit } else if is_word_char(char) { :word } else { :other }
+  if unicode.is_digit(char) {
+    :digit
+  } else if is_letter_mark_or_digit(char) {
+    :word
+  } else {
+    :other
+  }
 }
 
 // Whether none of the characters in this range is protected.

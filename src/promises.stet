@@ -4,33 +4,46 @@
 
 import unicode
 import ./alphabet { Alphabet }
-import ./passages { Edges, Passage, Piece, chars_of, flags_of, is_word_char }
+import ./passages { Edges, Passage, Piece, chars_of, flags_of, is_letter_mark_or_digit }
 import ./plans { Change, Plan }
 import ./rules { Rule, matches, minded_by }
 
-spec fn is_word(neighbour: Char?) -> Bool { neighbour is some(char) and is_word_char(char) }
+spec fn is_letter_like(neighbour: Char?) -> Bool {
+  neighbour is some(char) and is_letter_mark_or_digit(char)
+}
 
-// Whether no whole-word rule is used next to a word character, at any step of a chain. `before` and
-// `after` are the text's own neighbours, if it's a replacement that has any.
+pub spec fn is_digit(neighbour: Char?) -> Bool {
+  neighbour is some(char) and unicode.is_digit(char)
+}
+
+// Whether there's a word character at this position of a text or a replacement. `beyond` is the
+// answer for a position outside it.
+spec fn is_word(text: [Char], at: Int, beyond: Bool) -> Bool {
+  char = text.get(at) else return beyond
+  is_letter_mark_or_digit(char)
+    or char is '\u{ad}' | '\u{200c}' | '\u{200d}' | '\u{2060}'
+    or (char is '\'' | '’'
+      and is_letter_like(text.get(at - 1))
+      and is_letter_like(text.get(at + 1)))
+}
+
+// Whether no whole-word rule is used next to a word character, at any step of a chain. The flags
+// say whether the text has one as its own neighbour, which only a replacement can.
 pub spec fn keeps_words_whole(
   rules: [Rule],
-  before: Char?,
+  word_before: Bool,
   text: [Char],
-  after: Char?,
+  word_after: Bool,
   plan: Plan,
 ) -> Bool {
   :changed(change) = plan else return true
   if not matches(rules, change.rule, text, change.at) { return false }
   rule = rules[change.rule]
-  left = text.get(change.at - 1) else before
-  right = text.get(change.at + rule.from.size()) else after
-  not (rule.is_whole_word and (is_word(left) or is_word(right)))
+  left = is_word(text, change.at - 1, word_before)
+  right = is_word(text, change.at + rule.from.size(), word_after)
+  not (rule.is_whole_word and (left or right))
     and keeps_words_whole(rules, left, rule.to, right, change.inner)
-    and keeps_words_whole(rules, before, text, after, change.rest)
-}
-
-pub spec fn is_digit(neighbour: Char?) -> Bool {
-  neighbour is some(char) and unicode.is_digit(char)
+    and keeps_words_whole(rules, word_before, text, word_after, change.rest)
 }
 
 // Whether an empty catch-all deletes no character next to a digit, at any step of a chain. `before`
@@ -66,13 +79,14 @@ spec fn spares(rules: [Rule], protected: [Bool], plan: Plan) -> Bool {
 pub proof fn permitted_exactly(
   rules: [Rule],
   before: Char?,
+  word_before: Bool,
   text: Passage,
   after: Char?,
+  word_after: Bool,
   plan: Plan,
 ) {
   require if minded_by(rules).words {
-    (text.edges.before != :other) == is_word(before)
-      and (text.edges.after != :other) == is_word(after)
+    (text.edges.before != :other) == word_before and (text.edges.after != :other) == word_after
   }
 
   require if minded_by(rules).digits {
@@ -81,22 +95,25 @@ pub proof fn permitted_exactly(
   }
 
   claim plan.is_permitted(rules, text)
-    == (keeps_words_whole(rules, before, text.chars, after, plan)
+    == (keeps_words_whole(rules, word_before, text.chars, word_after, plan)
       and keeps_clear_of_digits(rules, before, text.chars, after, plan)
       and spares(rules, text.protected, plan))
 
   if plan is :changed(change) and matches(rules, change.rule, text.chars, change.at) {
+    end = change.at + rules[change.rule].from.size()
     left = text.chars.get(change.at - 1) else before
-    right = text.chars.get(change.at + rules[change.rule].from.size()) else after
+    right = text.chars.get(end) else after
+    word_left = is_word(text.chars, change.at - 1, word_before)
+    word_right = is_word(text.chars, end, word_after)
     replacement = change.use_in(rules, text).replacement(rules)
-    permitted_exactly(rules, left, replacement, right, change.inner)
-    permitted_exactly(rules, before, text, after, change.rest)
+    permitted_exactly(rules, left, word_left, replacement, right, word_right, change.inner)
+    permitted_exactly(rules, before, word_before, text, after, word_after, change.rest)
     nothing_to_spare(rules, left, replacement.chars, right, change.inner)
   }
 }
 
 proof fn nothing_to_spare(rules: [Rule], before: Char?, text: [Char], after: Char?, plan: Plan) {
-  claim if keeps_words_whole(rules, before, text, after, plan) { spares(rules, [], plan) }
+  claim if keeps_clear_of_digits(rules, before, text, after, plan) { spares(rules, [], plan) }
 }
 
 // Whether each protected piece is in the output as it was given, between what the plan makes of the
@@ -190,7 +207,7 @@ pub proof fn pieces_are_kept(rules: [Rule], pieces: [Piece], text: Passage, plan
   require plan.is_valid(rules, text.chars, 0), plan.is_permitted(rules, text)
   claim keeps_pieces(rules, pieces, plan)
 
-  permitted_exactly(rules, none, text, none, plan)
+  permitted_exactly(rules, none, false, text, none, false, plan)
   prove every index in 0..pieces.size { keeps_piece(rules, pieces, index, plan) } by {
     keeping_a_piece(rules, pieces, index, plan)
   }
