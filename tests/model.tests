@@ -1,11 +1,11 @@
 // Compares the package with a model that lists every version of a text.
 
-import fitter { Alphabet, FitError, Fitted, Fitter, Obstacle, Piece, Substitution }
+import fitter { Alphabet, FitError, Fitted, Fitter, Obstacle, Piece, Scoped, Substitution }
 import random
 import ./spans { Entry, Link, Span, entries, random_pieces, random_scopes, spelled_out }
 
 // The device takes "€" in two units, and the rest of these in one.
-const allowed: List<Text> = ["a", "é", "1", "€"]
+const allowed: List<Text> = ["a", "é", "1", "'", "€"]
 const alphabet = Alphabet.new(allowed.join(""), wide: "€")
 
 // What most of the tests draw from.
@@ -47,8 +47,7 @@ fn offer(edit found: Map<Text, Int>, version: Str, penalty: Int) {
 fn obstacle(listed: [Entry], span: Span) -> Obstacle {
   chars = span.text.char_list()
   for position in reverse 0..chars.size {
-    start = Span { ..span, text: Text.from_chars(chars[..position]), after: chars[position] }
-    if not versions(listed, start).is_empty() {
+    if not versions(listed, span.up_to(position)).is_empty() {
       return Obstacle { char: chars[position], position }
     }
   }
@@ -116,7 +115,7 @@ test "it agrees with the model on random tables, which have cycles, overlaps and
     text = random_text(edit rng, rng.below(6))
     device = Fitter.new(alphabet, substitutions)
     listed = substitutions.map(substitution => Entry { substitution })
-    answers = compare(listed, Span { text }, budget => device.fit(text, budget))
+    answers = compare(listed, Span.new(text), budget => device.fit(text, budget))
     if answers == 0 { unwritable += 1 }
     if answers >= 3 { with_trades += 1 }
   }
@@ -152,7 +151,7 @@ test "it agrees with the model when there's a catch-all" {
     all = entries(listed) + spelled_out(symbols[3..], to, penalty)
 
     text = random_text(edit rng, rng.below(5))
-    answers = compare(all, Span { text }, budget => device.fit(text, budget))
+    answers = compare(all, Span.new(text), budget => device.fit(text, budget))
     expect answers > 0
     if answers >= 3 { with_trades += 1 }
 
@@ -177,7 +176,7 @@ test "it agrees with the model when a catch-all meets digits" {
     all = entries(listed) + spelled_out(among[2..], to, penalty)
 
     text = random_text(edit rng, rng.below(6), among)
-    answers = compare(all, Span { text }, budget => device.fit(text, budget))
+    answers = compare(all, Span.new(text), budget => device.fit(text, budget))
     if answers == 0 { stopped_by_a_digit += 1 }
     if answers >= 2 { with_trades += 1 }
 
@@ -186,6 +185,47 @@ test "it agrees with the model when a catch-all meets digits" {
   }
 
   expect stopped_by_a_digit >= 1000 and with_trades >= 300
+}
+
+// Compares tables whose matches are taken from the text or from an earlier replacement, so that
+// most of them apply. Each case has two symbols that may be part of a word, and one that may join
+// them.
+fn compare_on_words(edit rng: random.Rng, parts: [Text], joints: [Text]) {
+  var unwritable = 0, with_trades = 0
+  for _ in 0..5000 {
+    among = [parts, parts, joints].map(kind => random_text(edit rng, 1, kind))
+    text = random_text(edit rng, 3 + rng.below(3), among)
+    var listed = List<Scoped>(), sources: List<List<Char>> = [text.char_list()]
+    for _ in 0..1 + rng.below(3) {
+      source = sources[rng.below(sources.size)]
+      from = Text.from_chars(source[rng.below(source.size)..].first_items(1 + rng.below(2)))
+      to = random_text(edit rng, rng.below(4), among)
+      substitution = Substitution { from, to, penalty: rng.below(3) }
+      listed.push(
+        if rng.below(3) == 0 { :anywhere(substitution) } else { :whole_word(substitution) }
+      )
+      if not to.is_empty() { sources.push(to.char_list()) }
+    }
+
+    var device = Fitter.with_scopes(alphabet, listed), all = entries(listed)
+    if rng.below(3) == 0 {
+      device = device.with_catch_all("", 3)
+      all += spelled_out(Set.of(among).keys().filter(each => not allowed.has(each)), "", 3)
+    }
+
+    pieces = random_pieces(edit rng, text)
+    answers = compare(all, Span.of(pieces), budget => device.fit_pieces(pieces, budget))
+    if answers == 0 { unwritable += 1 }
+    if answers >= 2 { with_trades += 1 }
+  }
+
+  expect unwritable >= 500 and with_trades >= 200
+}
+
+test "it agrees with the model on names that have apostrophes and soft hyphens" {
+  set_time_limit(120s)
+  var rng = random.new(5)
+  compare_on_words(edit rng, ["a", "x", "1", "\u{301}", "\u{ad}", "€"], ["'", "’"])
 }
 
 // Returns the answer or the failure, in a form that can be compared.

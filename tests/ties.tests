@@ -70,7 +70,7 @@ fn compare_both(edit rng: random.Rng, substitutions: [Substitution], text: Str) 
   plain = Fitter.new(alphabet, substitutions)
   compare(
     substitutions.map(substitution => Entry { substitution }),
-    Span { text },
+    Span.new(text),
     budget => plain.fit(text, budget),
   )
 
