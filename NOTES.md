@@ -23,8 +23,13 @@ They hold for plain text and for pieces. A "choice" is one that rules 8 to 11 al
 11. An empty catch-all never deletes a character next to a digit, at any step of a chain.
 
 ## Other rules
-- A word character is a Unicode letter, mark or decimal digit (L, M or Nd), whether or not the
-  device allows it. The start and end of the text aren't. What the match itself holds doesn't matter.
+- These are the word characters, whether or not the device allows them. The start and end of the text
+  aren't, and nor is a hyphen. It doesn't matter whether the match itself holds any.
+  - A Unicode letter, mark or decimal digit (L, M or Nd).
+  - U+00AD, U+200C, U+200D and U+2060.
+  - An apostrophe (' or ’) with a letter, mark or decimal digit directly on each side.
+- Those two sides are both in the text as given, with its pieces joined, or both in one replacement
+  as listed. Either may be part of the match.
 - Neighbours are read from the text as it was given, protected or not, whatever becomes of them.
   Inside a replacement they're its own characters as listed. At either end of it, the neighbour is
   that of the text it replaced, and so on up the chain.

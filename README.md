@@ -137,8 +137,14 @@ to a space.
 - Characters are Unicode code points, compared exactly. An "e" with a combining accent isn't "é", so
   list both if your text may have both.
 - An ordinary `from` matches inside words too. A whole-word one matches only where neither neighbour
-  is a Unicode letter, mark or decimal digit, whether or not the device allows it. So a whole-word
-  "&" matches in "A & B", and not in "AT&T".
+  is a word character, whether or not the device allows it. So a whole-word "&" matches in "A & B",
+  and not in "AT&T". A hyphen ends a word, so "Goethe-Strasse" can be shortened. The word characters
+  are:
+  - Unicode's letters, marks and decimal digits.
+  - The soft hyphen U+00AD, and the joiners U+200C, U+200D and U+2060.
+  - An apostrophe (' or ’) with a letter, mark or decimal digit directly on each side, as in "d'or".
+- Those two sides have to be both in the text as it was given, with its pieces joined, or both in one
+  replacement as it's listed. Either may be part of the match.
 - Neighbours are read from the text as it was given, so dropping a space neither makes nor spoils a
   whole word. Inside a replacement they're its own characters as listed, and at its ends they're
   those of the text that it replaced. So a whole-word "EUR" to "E" can follow "€" to "EUR" in "6 €",
@@ -217,8 +223,9 @@ The proofs stop here:
 - That `Plan`'s definitions match "How substitutions apply". tests/model.tests compares `fit` with a
   model that lists every version of a text without them, on 15,000 random tables, on 15,000 more
   with whole words and pieces, on 10,000 of up to four substitutions with a catch-all, and on 10,000
-  of up to three with a catch-all and digits.
-- Which characters are word characters. src/passages.tests checks every code point against its
-  category in Stet's `unicode` package (Unicode 17).
+  of up to three with a catch-all and digits. Another 5,000 have whole words among apostrophes and
+  soft hyphens.
+- Which characters are letters, marks and digits. src/passages.tests checks every code point against
+  its category in Stet's `unicode` package (Unicode 17).
 - That a list of free pieces gives the very same answer as the joined text.
 - The failures' messages, and that long chains, long cycles and long texts are quick.

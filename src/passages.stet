@@ -35,6 +35,10 @@ pub data Passage {
 
   // A replacement has the neighbours of the text that it replaced.
   edges: Edges = Edges {},
+
+  // If this is just the start of a text, the character that comes next. It decides whether the last
+  // one is inside a word. A replacement has none, since nothing outside it counts for that.
+  following: Char? = none,
 }
 
 // Returns the neighbours of the characters in this range.
@@ -48,13 +52,22 @@ pub fn Passage.edges_of(self, start: Size, end: Int) -> Edges {
 // Returns what the character at this position counts as, or none if it's outside the passage.
 fn Passage.neighbour_at(self, at: Int) -> Neighbour? {
   char = try @chars.get(at)
-  if unicode.is_digit(char) {
-    :digit
-  } else if is_letter_mark_or_digit(char) {
-    :word
-  } else {
-    :other
+  if unicode.is_digit(char) { return :digit }
+  is_word = match char {
+    // A soft hyphen, and the joiners that have no width.
+    '\u{ad}' | '\u{200c}' | '\u{200d}' | '\u{2060}' => true
+    '\'' | '’' => @is_between(at, is_letter_mark_or_digit)
+    else => is_letter_mark_or_digit(char)
   }
+
+  if is_word { :word } else { :other }
+}
+
+// Whether the character at this position has one that passes the test directly on each side.
+fn Passage.is_between(self, at: Size, passes: pure fn(Char) -> Bool) -> Bool {
+  left = @chars.get(at - 1) else return false
+  right = (@chars.get(at + 1) else @following) else return false
+  passes(left) and passes(right)
 }
 
 // Whether none of the characters in this range is protected.
@@ -71,7 +84,12 @@ pub fn Passage.is_free(self, start: Size, end: Int) -> Bool {
 // The characters before `end`, as they stand in the whole passage.
 pub spec fn Passage.up_to(self, end: Int) -> Passage {
   if not (0 <= end <= @chars.size) { return self }
-  Passage { chars: @chars[..end], protected: @protected, edges: @edges_of(0, end) }
+  Passage {
+    chars: @chars[..end],
+    protected: @protected,
+    edges: @edges_of(0, end),
+    following: @chars.get(end) else @following,
+  }
 }
 
 pub spec fn chars_of(pieces: [Piece]) -> [Char] {

@@ -85,6 +85,7 @@ pub proof fn permitted_exactly(
   word_after: Bool,
   plan: Plan,
 ) {
+  require text.following is none
   require if minded_by(rules).words {
     (text.edges.before != :other) == word_before and (text.edges.after != :other) == word_after
   }
@@ -204,6 +205,7 @@ proof fn a_flag_each(pieces: [Piece]) { claim flags_of(pieces).size == chars_of(
 // A plan that's permitted for the joined pieces keeps the protected ones.
 pub proof fn pieces_are_kept(rules: [Rule], pieces: [Piece], text: Passage, plan: Plan) {
   require text.chars == chars_of(pieces), text.protected == flags_of(pieces), text.edges == Edges {}
+  require text.following is none
   require plan.is_valid(rules, text.chars, 0), plan.is_permitted(rules, text)
   claim keeps_pieces(rules, pieces, plan)
 

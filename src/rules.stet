@@ -7,7 +7,8 @@ import ./passages { Edges, Neighbour, Passage }
 // A new field would break callers' patterns, even if it had a default.
 pub data Substitution { from: Text, to: Text, penalty: Int }
 
-// A substitution, and where it may apply. A whole word has no letter, mark or digit next to it.
+// A substitution, and where it may apply. A whole word has no word character next to it, such as a
+// letter, or an apostrophe inside a name. README.md lists them.
 pub type Scoped = anywhere(Substitution) | whole_word(Substitution)
 
 pub fn Scoped.substitution(self) -> Substitution {
