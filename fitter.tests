@@ -434,3 +434,29 @@ test "a start of unwritable text that ends in an apostrophe is judged by what fo
   expect bank.fit("é'ß", 99) fails :unwritable(Obstacle { char: 'é', position: 0 })
   expect bank.fit("é'#", 99) fails :unwritable(Obstacle { char: '#', position: 2 })
 }
+
+test "a full stop or a comma inside a number doesn't end a word, though one after it does" {
+  bank = payments([word("000", "k", 1)])
+  expect bank.fit("0.000 or 5,000.50", 13) fails :too_long(17)
+  expect bank.fit("5 000.", 4) == fitted("5 k.", 4, 1)
+  expect bank.fit(each("5,000", "000.5"), 4) fails :too_long(5)
+  expect bank.fit("a.000,b", 5) == fitted("a.k,b", 5, 1)
+}
+
+test "a separator joins digits of any script, in the text or in one replacement" {
+  bank = payments([
+    word("000", "k", 1),
+    anywhere("٣", "3", 0),
+    anywhere("①", "1,000", 0),
+    anywhere("②", ",000", 0),
+    anywhere("③", "000", 0),
+  ])
+  expect bank.fit(each("٣,000", "①"), 4) fails :too_long(5)
+  expect bank.fit_pieces([:protected("5"), :free(","), :free("000")], 4) fails :too_long(5)
+  expect bank.fit(each("5②", "5,③"), 3) == fitted("5,k", 3, 1)
+}
+
+test "a separator inside a number isn't a digit, so it doesn't stop an empty catch-all" {
+  bank = deleting([anywhere("5", "#", 1), word("5", "", 0)])
+  expect bank.fit("1.5", 2) == fitted("1.", 2, 11)
+}
