@@ -17,7 +17,7 @@ fn middle(left: Char, char: Char, right: Char) -> Neighbour? {
   Passage { chars: [left, char, right] }.neighbour_at(1)
 }
 
-test "every code point counts as the rules say, alone and on each side of an apostrophe" {
+test "every code point counts as the rules say, alone and on each side of an apostrophe or a separator" {
   set_time_limit(120s)
   for code in 0..=0x10_ffff {
     char = Char.of(u32(code)) else continue
@@ -32,8 +32,12 @@ test "every code point counts as the rules say, alone and on each side of an apo
 
     expect middle(' ', char, ' ') == alone
     expect middle('a', char, 'a') == if code is 0x27 | 0x2019 { :word } else { alone }
+    expect middle('1', char, '1') == if code is 0x27 | 0x2019 | 0x2c | 0x2e { :word } else { alone }
 
     apostrophe: Neighbour = if is_plain { :word } else { :other }
     expect middle(char, '\'', 'a') == apostrophe and middle('a', '’', char) == apostrophe
+
+    separator: Neighbour = if alone == :digit { :word } else { :other }
+    expect middle(char, '.', '1') == separator and middle('1', ',', char) == separator
   }
 }

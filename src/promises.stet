@@ -25,6 +25,7 @@ spec fn is_word(text: [Char], at: Int, beyond: Bool) -> Bool {
     or (char is '\'' | '’'
       and is_letter_like(text.get(at - 1))
       and is_letter_like(text.get(at + 1)))
+    or (char is '.' | ',' and is_digit(text.get(at - 1)) and is_digit(text.get(at + 1)))
 }
 
 // Whether no whole-word rule is used next to a word character, at any step of a chain. The flags

@@ -5,7 +5,7 @@ import random
 import ./spans { Entry, Link, Span, entries, random_pieces, random_scopes, spelled_out }
 
 // The device takes "€" in two units, and the rest of these in one.
-const allowed: List<Text> = ["a", "é", "1", "'", "€"]
+const allowed: List<Text> = ["a", "é", "1", "'", ".", "€"]
 const alphabet = Alphabet.new(allowed.join(""), wide: "€")
 
 // What most of the tests draw from.
@@ -226,6 +226,12 @@ test "it agrees with the model on names that have apostrophes and soft hyphens" 
   set_time_limit(120s)
   var rng = random.new(5)
   compare_on_words(edit rng, ["a", "x", "1", "\u{301}", "\u{ad}", "€"], ["'", "’"])
+}
+
+test "it agrees with the model on numbers that have full stops and commas" {
+  set_time_limit(120s)
+  var rng = random.new(6)
+  compare_on_words(edit rng, ["1", "1", "٣", "a"], [".", ","])
 }
 
 // Returns the answer or the failure, in a form that can be compared.

@@ -40,6 +40,7 @@ fn roles_in(text: Str) -> List<Role> {
   for at in 1..chars.size - 1 {
     sides = [chars[at - 1], chars[at + 1]]
     if chars[at] is '\'' | '’' and sides.all(is_letter_like) { roles[at].is_word = true }
+    if chars[at] is '.' | ',' and sides.all(is_digit) { roles[at].is_word = true }
   }
 
   roles
