@@ -28,6 +28,7 @@ They hold for plain text and for pieces. A "choice" is one that rules 8 to 11 al
   - A Unicode letter, mark or decimal digit (L, M or Nd).
   - U+00AD, U+200C, U+200D and U+2060.
   - An apostrophe (' or ’) with a letter, mark or decimal digit directly on each side.
+  - A full stop or comma with a decimal digit directly on each side. It doesn't count as a digit.
 - Those two sides are both in the text as given, with its pieces joined, or both in one replacement
   as listed. Either may be part of the match.
 - Neighbours are read from the text as it was given, protected or not, whatever becomes of them.

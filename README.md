@@ -143,6 +143,8 @@ to a space.
   - Unicode's letters, marks and decimal digits.
   - The soft hyphen U+00AD, and the joiners U+200C, U+200D and U+2060.
   - An apostrophe (' or ’) with a letter, mark or decimal digit directly on each side, as in "d'or".
+  - A full stop or comma with a decimal digit directly on each side, as in "5,000.50". It doesn't
+    count as a digit.
 - Those two sides have to be both in the text as it was given, with its pieces joined, or both in one
   replacement as it's listed. Either may be part of the match.
 - Neighbours are read from the text as it was given, so dropping a space neither makes nor spoils a
@@ -224,7 +226,7 @@ The proofs stop here:
   model that lists every version of a text without them, on 15,000 random tables, on 15,000 more
   with whole words and pieces, on 10,000 of up to four substitutions with a catch-all, and on 10,000
   of up to three with a catch-all and digits. Another 5,000 have whole words among apostrophes and
-  soft hyphens.
+  soft hyphens, and 5,000 among the separators of numbers.
 - Which characters are letters, marks and digits. src/passages.tests checks every code point against
   its category in Stet's `unicode` package (Unicode 17).
 - That a list of free pieces gives the very same answer as the joined text.

@@ -57,6 +57,7 @@ fn Passage.neighbour_at(self, at: Int) -> Neighbour? {
     // A soft hyphen, and the joiners that have no width.
     '\u{ad}' | '\u{200c}' | '\u{200d}' | '\u{2060}' => true
     '\'' | '’' => @is_between(at, is_letter_mark_or_digit)
+    '.' | ',' => @is_between(at, unicode.is_digit)
     else => is_letter_mark_or_digit(char)
   }
 
