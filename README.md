@@ -107,6 +107,18 @@ An empty catch-all deletes stray characters, but never one that's next to a digi
 refused, and doesn't become "34". List a substitution for what you expect there, such as a line break
 to a space.
 
+## What can still change a meaning
+**A replacement can run into a number.** With "½" to "1/2", "1½ kg" becomes "11/2 kg", however large
+the budget is. To keep them apart, list it twice:
+
+| Scope | `from` | `to` | `penalty` |
+|-|-|-|-|
+| `:whole_word` | `"½"` | `"1/2"` | 1 |
+| `:anywhere` | `"½"` | `" 1/2"` | 2 |
+
+Then "1½ kg or ½ kg" becomes "1 1/2 kg or 1/2 kg". But if spaces may be dropped, a tight budget undoes
+that: "1½ kg" in 6 units is "11/2kg".
+
 ## Calls
 | Call | What it does |
 |-|-|

@@ -460,3 +460,14 @@ test "a separator inside a number isn't a digit, so it doesn't stop an empty cat
   bank = deleting([anywhere("5", "#", 1), word("5", "", 0)])
   expect bank.fit("1.5", 2) == fitted("1.", 2, 11)
 }
+
+test "a replacement can run into a number, as it was listed" {
+  expect payments([anywhere("½", "1/2", 1)]).fit("1½ kg", 140) == fitted("11/2 kg", 7, 1)
+}
+
+test "a space keeps a fraction apart from its number, until a tight budget drops it" {
+  halves = [word("½", "1/2", 1), anywhere("½", " 1/2", 2)]
+  expect payments(halves).fit("1½ kg or ½ kg", 140) == fitted("1 1/2 kg or 1/2 kg", 18, 3)
+  expect payments(halves).fit("1½ kg", 6) fails :too_long(8)
+  expect payments(halves + [anywhere(" ", "", 5)]).fit("1½ kg", 6) == fitted("11/2kg", 6, 12)
+}
