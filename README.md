@@ -192,6 +192,17 @@ Three things cost more:
   (`stet doc TASKS.limits`). With whole words or an empty catch-all, a chain may be searched up to
   four times, once for each kind of neighbours that it has. With both, it's up to nine.
 
+**To limit memory, call `fit` or `fit_pieces` inside `tasks.isolated`,** and put the limit there, as
+demo/limited.stet does:
+```stet
+limits = tasks.Limits { cpu: :total(10s), memory: 64 << 20 }
+fitted = tasks.isolated(limits, () => pager.fit(text, budget)) catch tasks.StopReport(report) { … }
+```
+Do that in a pool's worker or a server's request too. Their own memory limits don't count `Frozen`
+values, which are most of what the search holds. A text of 15,000 characters took 583 MB in a worker
+that was limited to 64 MB, while the same limit on an isolated task stopped it, even inside that
+worker. These limits need a native build.
+
 ## What's proved
 For every alphabet, list of substitutions, text or list of pieces, and budget, with any catch-all or
 none:
@@ -242,4 +253,5 @@ The proofs stop here:
 - Which characters are letters, marks and digits. src/passages.tests checks every code point against
   its category in Stet's `unicode` package (Unicode 17).
 - That a list of free pieces gives the very same answer as the joined text.
+- That an isolated task's memory limit stops `fit`.
 - The failures' messages, and that long chains, long cycles and long texts are quick.
