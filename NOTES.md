@@ -1,9 +1,7 @@
 # Notes
 
 ## Open questions about the spec
-1. Should the catch-all replace a stray character in a protected piece? Its ticket says "any
-   character of the text", but rule 8 says that a protected piece comes out exactly as given. Rule 8
-   is kept, so that text is still refused, and a payment reference is never sent with a "?" in it.
+None.
 
 ## Rules that must always hold
 They hold for plain text and for pieces. A "choice" is one that rules 8 to 11 allow.
@@ -73,3 +71,8 @@ They hold for plain text and for pieces. A "choice" is one that rules 8 to 11 al
 - An allowed character may be replaced.
 - Ties go as above. Inside a replacement a shorter chain comes before the order of the list, since
   with a cycle of free substitutions, always taking the one that's listed first might never end.
+- The catch-all never reaches a protected piece. It may be used to save space.
+- My own substitutions may drop the spaces beside a protected piece, and a replacement may run into a
+  number.
+- The rules for neighbours can't guess meaning, and aren't to be sharpened. README.md says what they
+  still let through.

@@ -119,6 +119,12 @@ the budget is. To keep them apart, list it twice:
 Then "1½ kg or ½ kg" becomes "1 1/2 kg or 1/2 kg". But if spaces may be dropped, a tight budget undoes
 that: "1½ kg" in 6 units is "11/2kg".
 
+The rules can't guess what a text means, so:
+- A catch-all can still lose a sign or a currency. With an empty one, "− 50 €" can become " 50 ".
+- It can take a combining mark off its letter, so "u" and U+0308 become "u" or "u?".
+- It can delete a whole name, such as "Иван" on a device that has no Cyrillic.
+- A web address needs protecting, or a whole-word "and" can match in "smith-and-sons.com".
+
 ## Calls
 | Call | What it does |
 |-|-|

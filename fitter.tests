@@ -471,3 +471,14 @@ test "a space keeps a fraction apart from its number, until a tight budget drops
   expect payments(halves).fit("1½ kg", 6) fails :too_long(8)
   expect payments(halves + [anywhere(" ", "", 5)]).fit("1½ kg", 6) == fitted("11/2kg", 6, 12)
 }
+
+test "the rules don't guess what a sign, a mark, a name or a web address means" {
+  expect deleting().fit("− 50 €", 140) == fitted(" 50 ", 4, 20)
+  expect deleting().fit("u\u{308}", 140) == fitted("u", 1, 10)
+  expect catching("?", 10).fit("u\u{308}", 140) == fitted("u?", 2, 10)
+  expect deleting().fit("Иван", 140) == fitted("", 0, 40)
+
+  bank = payments([word("and", "+", 2)])
+  expect bank.fit("smith-and-sons.com", 16) == fitted("smith-+-sons.com", 16, 2)
+  expect bank.fit_pieces([:protected("smith-and-sons.com")], 16) fails :too_long(18)
+}
