@@ -250,7 +250,7 @@ The proofs stop here:
 ## What's only tested
 - Which version wins a tie of both penalty and width. tests/ties.tests compares the exact text with a
   model of the rule in NOTES.md, on random tables with chains and free cycles, and texts of up to six
-  characters, with and without whole words, pieces and a catch-all.
+  characters, with and without whole words, pieces, a catch-all and digits.
 - That `Plan`'s definitions match "How substitutions apply". tests/model.tests compares `fit` with a
   model that lists every version of a text without them, on 15,000 random tables, on 15,000 more
   with whole words and pieces, on 10,000 of up to four substitutions with a catch-all, and on 10,000

@@ -112,3 +112,18 @@ test "a catch-all's total penalty is exact, or else it's reported as too large" 
   expect device.fit("#", 1) == Fitted { text: "b", width: 1, penalty: huge }
   expect device.fit("##", 2) fails :overflow
 }
+
+test "a very long chain keeps a digit, a letter and a space apart as neighbours" {
+  listed = chain(10_000, 1, [("bb", 5)]).map(each => Scoped.anywhere(each))
+  short = Scoped.whole_word(Substitution { from: symbol(0), to: "b", penalty: 0 })
+  device = Fitter.with_scopes(Alphabet.new("ab1 "), listed + [short]).with_catch_all("", 1)
+  top = symbol(10_000)
+  expect device.fit("{top} a{top} 1{top} {top}1", 99).text == "b a 1bb bb1"
+}
+
+test "an empty catch-all is quick on a long text, and names a stray beside a digit at its end" {
+  device = Fitter.new(Alphabet.new("a1 "), []).with_catch_all("", 1)
+  text = "a# 1 ".repeat(50_000)
+  expect device.fit(text, 200_000).text == "a 1 ".repeat(50_000)
+  expect device.fit(text + "1#", 999_999) fails :unwritable(found) and found.position == 250_001
+}

@@ -135,14 +135,15 @@ test "it picks the model's winner where chains are long and offer trades" (seed:
 }
 
 // A catch-all closes many more cycles, and the model is too slow on those with a larger table.
-test "it picks the model's winner when there's a catch-all" {
+test "it picks the model's winner when there's a catch-all, with or without digits" {
   set_time_limit(120s)
+  among = each(symbols, allowed + ["w", "٣", "’", ","])
   var rng = random.new(1)
   for _ in 0..10_000 {
     var substitutions = List<Substitution>()
     for _ in 0..2 + rng.below(4) {
-      from = random_text(edit rng, symbols[2..], if rng.below(6) == 0 { 2 } else { 1 })
-      to = random_text(edit rng, symbols, [0, 1, 1, 1, 2, 2][rng.below(6)])
+      from = random_text(edit rng, among[2..], if rng.below(6) == 0 { 2 } else { 1 })
+      to = random_text(edit rng, among, [0, 1, 1, 1, 2, 2][rng.below(6)])
       substitutions.push(Substitution { from, to, penalty: rng.below(2) })
     }
 
@@ -150,9 +151,9 @@ test "it picks the model's winner when there's a catch-all" {
     to = random_text(edit rng, allowed, [0, 1, 1, 2][rng.below(4)])
     penalty = rng.below(3)
     device = Fitter.with_scopes(alphabet, listed).with_catch_all(to, penalty)
-    pieces = random_pieces(edit rng, random_text(edit rng, symbols, 1 + rng.below(5)))
+    pieces = random_pieces(edit rng, random_text(edit rng, among, 1 + rng.below(5)))
     compare(
-      entries(listed) + spelled_out(symbols[allowed.size..], to, penalty),
+      entries(listed) + spelled_out(among[allowed.size..], to, penalty),
       Span.of(pieces),
       budget => device.fit_pieces(pieces, budget),
     )
