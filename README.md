@@ -132,7 +132,7 @@ The rules can't guess what a text means, so:
 | `alphabet.measure(text)` | Returns the units that a text takes as it is, or none if it isn't allowed. `width_of(char)` does the same for one character. |
 | `Fitter.new(alphabet, substitutions)` | Makes a fitter, for any number of texts. It fails with `:empty_from(index)` or `:negative_penalty(index)` for a bad substitution. |
 | `Fitter.with_scopes(alphabet, listed)` | The same, for a list of `Scoped`, each `:anywhere(substitution)` or `:whole_word(substitution)`. |
-| `fitter.with_catch_all(to, penalty)` | Returns the fitter with a catch-all, in place of any that it had. It fails with an `InvalidCatchAll`: `:negative_penalty`, or `:not_allowed(char)` for the first character of `to` that the device doesn't allow. |
+| `fitter.with_catch_all(to, penalty)` | Returns the fitter with a catch-all, in place of any that it had. It fails with an `InvalidCatchAll`: `:negative_penalty`, or `:not_allowed(char)` for the first character of `to` that the device doesn't allow, even one that has a substitution. |
 | `fitter.fit(text, budget)` | Returns `Fitted { text, width, penalty }`. For no limit, pass `Int.max_value()`. |
 | `fitter.fit_pieces(pieces, budget)` | The same, for a list of `Piece`, each `:free(text)` or `:protected(text)`. The text is the pieces joined, with nothing between them. |
 
@@ -143,7 +143,7 @@ The rules can't guess what a text means, so:
 | `:overflow` | The least penalty, or the smallest budget, is 2^63 - 1 or more. So give a last resort a penalty such as a million, and not `Int.max_value()`. |
 
 ## How substitutions apply
-- `from` is one character or several. `to` can be empty, which deletes it.
+- `from` is one character or several, allowed or not. `to` can be empty, which deletes it.
 - A replacement can be rewritten in its turn, as "€" becomes "EUR" and then "E" above. Each use of a
   substitution adds its penalty. Cycles are harmless.
 - A `from` matches within the original text, or within one replacement, and never across the edge of
@@ -156,9 +156,9 @@ The rules can't guess what a text means, so:
   list both if your text may have both.
 - An ordinary `from` matches inside words too. A whole-word one matches only where neither neighbour
   is a word character, whether or not the device allows it. So a whole-word "&" matches in "A & B",
-  and not in "AT&T". A hyphen ends a word, so "Goethe-Strasse" can be shortened. The word characters
-  are:
-  - Unicode's letters, marks and decimal digits.
+  and not in "AT&T". The start and end of the text aren't word characters, and nor is a hyphen, so
+  "Goethe-Strasse" can be shortened. The word characters are:
+  - Unicode's letters, marks and decimal digits (L, M and Nd).
   - The soft hyphen U+00AD, and the joiners U+200C, U+200D and U+2060.
   - An apostrophe (' or ’) with a letter, mark or decimal digit directly on each side, as in "d'or".
   - A full stop or comma with a decimal digit directly on each side, as in "5,000.50". It doesn't
@@ -171,7 +171,8 @@ The rules can't guess what a text means, so:
   and not in "5€".
 - A match may run across free pieces, but never includes a protected character. Those count toward
   the budget, and are neighbours like any others. One that the device doesn't allow makes the text
-  unwritable, even if it has a substitution. An empty piece has no effect.
+  unwritable, even if it has a substitution. An empty piece has no effect, and an empty list is the
+  empty text.
 - A catch-all counts as one more substitution, listed last. It matches any one character that the
   device doesn't allow, so an emoji made of two code points gives "??". Its `to` can be several
   characters, or empty, and can be rewritten like any other.

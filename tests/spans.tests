@@ -1,4 +1,4 @@
-// Where a substitution may apply, as NOTES.md words it. Both models use this.
+// Where a substitution may apply, as README.md words it. Both models use this.
 
 import fitter { Piece, Scoped, Substitution }
 import random
