@@ -1,9 +1,17 @@
-const letters = "abcdefghijklmnopqrstuvwxyzABCDEFGHIJKLMNOPQRSTUVWXYZ0123456789 .+"
+// Examples of each rule, through the package's own calls.
 
-fn device(rows: [(Str, Str, Int)], wide: Str = "") -> Fitter {
+// The device takes these in one unit each, and the brackets in two.
+const narrow = "abcdefghijklmnopqrstuvwxyzABCDEFGHIJKLMNOPQRSTUVWXYZ0123456789 .,+-/'?"
+const brackets = "[]"
+
+// A fitter from `Fitter.new`. Each row is a `from`, a `to` and a penalty.
+fn device(rows: [(Str, Str, Int)], wide: Str = brackets) -> Fitter {
   substitutions = rows.map(((from, to, penalty)) => Substitution { from, to, penalty })
-  Fitter.new(Alphabet.new(letters, wide), substitutions)
+  Fitter.new(Alphabet.new(narrow, wide), substitutions)
 }
+
+// A fitter from `Fitter.with_scopes`.
+fn scoped(listed: [Scoped]) -> Fitter { Fitter.with_scopes(Alphabet.new(narrow, brackets), listed) }
 
 fn anywhere(from: Str, to: Str, penalty: Int) -> Scoped {
   :anywhere(Substitution { from, to, penalty })
@@ -12,8 +20,6 @@ fn anywhere(from: Str, to: Str, penalty: Int) -> Scoped {
 fn word(from: Str, to: Str, penalty: Int) -> Scoped {
   :whole_word(Substitution { from, to, penalty })
 }
-
-fn scoped(listed: [Scoped]) -> Fitter { Fitter.with_scopes(Alphabet.new(letters), listed) }
 
 fn fitted(text: Str, width: Int, penalty: Int) -> Fitted { Fitted { text, width, penalty } }
 
@@ -236,70 +242,59 @@ test "each start of unwritable text is judged with its neighbours in the whole t
 }
 
 test "a bad substitution is named by its place in the list, whatever its scope" {
-  alphabet = Alphabet.new(letters)
-  expect Fitter.with_scopes(alphabet, [anywhere("a", "", 1), word("", "a", 1)]) fails :empty_from(1)
-  expect Fitter.with_scopes(alphabet, [
-    word("a", "", 1),
-    anywhere("a", "", -1),
-  ]) fails :negative_penalty(1)
-}
-
-// A device that also takes "?", and "[" and "]" in two units each.
-fn catching(to: Str, penalty: Int, listed: [Scoped] = []) -> Fitter {
-  Fitter.with_scopes(Alphabet.new(letters + "?", wide: "[]"), listed).with_catch_all(to, penalty)
+  expect scoped([anywhere("a", "", 1), word("", "a", 1)]) fails :empty_from(1)
+  expect scoped([word("a", "", 1), anywhere("a", "", -1)]) fails :negative_penalty(1)
 }
 
 test "a catch-all replaces a character that would have stopped the text" {
-  strict = Fitter.new(Alphabet.new(letters + "?", wide: "[]"), [
-    Substitution { from: "ü", to: "ue", penalty: 1 },
-  ])
+  strict = device([("ü", "ue", 1)])
   text = "Danke 🙏 für alles"
   expect strict.with_catch_all("?", 100).fit(text, 140) == fitted("Danke ? fuer alles", 18, 101)
   expect strict.fit(text, 140) fails :unwritable(Obstacle { char: '🙏', position: 6 })
 }
 
 test "a catch-all is one more choice for a character that has a substitution" {
-  bank = catching("?", 100, [anywhere("ü", "ue", 1)])
+  bank = scoped([anywhere("ü", "ue", 1)]).with_catch_all("?", 100)
   expect bank.fit("Müller", 7) == fitted("Mueller", 7, 1)
   expect bank.fit("Müller", 6) == fitted("M?ller", 6, 100)
   expect bank.fit("Müller", 5) fails :too_long(6)
 }
 
 test "an empty catch-all deletes stray characters, and no others" {
-  bank = catching("", 10)
+  bank = scoped([]).with_catch_all("", 10)
   expect bank.fit("a#b;c", 3) == fitted("abc", 3, 20)
   expect bank.fit(each("a#b;c", "abc"), 2) fails :too_long(3)
 }
 
 test "a catch-all leaves a wide character alone, even in a replacement" {
-  bank = catching("?", 0, [anywhere("(", "[", 0)])
+  bank = scoped([anywhere("(", "[", 0)]).with_catch_all("?", 0)
   expect bank.fit("[", 1) fails :too_long(2)
-  expect catching("?", 5, [anywhere("abc", "[", 1)]).fit("abc", 1) fails :too_long(2)
+  expect scoped([anywhere("abc", "[", 1)]).with_catch_all("?", 5).fit("abc", 1) fails :too_long(2)
   expect bank.fit("[(", 3) == fitted("[?", 3, 0)
 }
 
 test "a catch-all's replacement can be rewritten" {
-  bank = catching("[?]", 10, [anywhere("[?]", "?", 3)])
+  bank = scoped([anywhere("[?]", "?", 3)]).with_catch_all("[?]", 10)
   expect bank.fit("a#", 6) == fitted("a[?]", 6, 10)
   expect bank.fit("a#", 5) == fitted("a?", 2, 13)
   expect bank.fit("a#", 1) fails :too_long(2)
 }
 
 test "a catch-all loses a tie, and replaces one code point at a time" {
-  bank = catching("?", 5, [anywhere("#", "+", 5), anywhere(";", ".", 6)])
+  bank = scoped([anywhere("#", "+", 5), anywhere(";", ".", 6)]).with_catch_all("?", 5)
   expect bank.fit("#;", 2) == fitted("+?", 2, 10)
   expect bank.fit("\u{1F44D}\u{1F3FD}", 2) == fitted("??", 2, 10)
 }
 
 test "a catch-all replaces a character that a replacement brings in" {
-  bank = catching("?", 100, [anywhere("Nummer", "№", 1)])
+  bank = scoped([anywhere("Nummer", "№", 1)]).with_catch_all("?", 100)
   expect bank.fit("Nummer 5", 8) == fitted("Nummer 5", 8, 0)
   expect bank.fit("Nummer 5", 7) == fitted("? 5", 3, 101)
   expect bank.fit("Nummer 5", 2) fails :too_long(3)
 }
 
 test "a catch-all works with pieces, and makes no whole word" {
-  bank = catching("?", 100, [word("and", "+", 2)])
+  bank = scoped([word("and", "+", 2)]).with_catch_all("?", 100)
   pieces: List<Piece> = [:free("Łand and "), :protected("2027 114"), :free(" #")]
   expect bank.fit_pieces(pieces, 19) == fitted("?and and 2027 114 ?", 19, 200)
   expect bank.fit_pieces(pieces, 17) == fitted("?and + 2027 114 ?", 17, 202)
@@ -307,82 +302,78 @@ test "a catch-all works with pieces, and makes no whole word" {
 }
 
 test "a catch-all's replacement has the neighbours of the character that it replaced" {
-  expect catching("[?]", 1, [word("[?]", "?", 0)]).fit("# a# #a", 99)
-    == fitted("? a[?] [?]a", 15, 3)
+  bank = scoped([word("[?]", "?", 0)]).with_catch_all("[?]", 1)
+  expect bank.fit("# a# #a", 99) == fitted("? a[?] [?]a", 15, 3)
 }
 
 test "a catch-all doesn't touch a protected piece" {
-  expect catching(each("?", ""), 1)
-    .fit_pieces([:free("# "), :protected("20#7")], each(0, 99)) fails :unwritable(Obstacle {
-      char: '#',
-      position: 4,
-    })
+  bank = scoped([]).with_catch_all(each("?", ""), 1)
+  pieces: List<Piece> = [:free("# "), :protected("20#7")]
+  expect bank.fit_pieces(pieces, each(0, 99)) fails :unwritable(Obstacle { char: '#', position: 4 })
 }
 
 test "a second catch-all takes the place of the first" {
-  bank = catching("?", 1, [anywhere("ü", "ue", 1)]).with_catch_all("..", 7)
+  bank = scoped([anywhere("ü", "ue", 1)]).with_catch_all("?", 1).with_catch_all("..", 7)
   expect bank.fit("ü#", 9) == fitted("ue..", 4, 8)
   expect bank.fit("ü#", 3) fails :too_long(4)
 }
 
 test "a bad catch-all is refused, with the reason" {
-  expect catching("*", 1) fails :not_allowed('*')
-  expect catching("?*#", 1, [anywhere("*", "+", 1)]) fails :not_allowed('*')
-  expect catching(each("?", "*"), -1) fails InvalidCatchAll.negative_penalty
+  expect scoped([]).with_catch_all("*", 1) fails :not_allowed('*')
+  expect scoped([anywhere("*", "+", 1)]).with_catch_all("?*#", 1) fails :not_allowed('*')
+  expect scoped([]).with_catch_all(each("?", "*"), -1) fails InvalidCatchAll.negative_penalty
   expect "{InvalidCatchAll.negative_penalty}" == "the catch-all has a negative penalty"
   expect "{InvalidCatchAll.not_allowed('*')}"
     == "the catch-all has U+002A, which isn't in the alphabet"
 }
 
-// A device for payment notes, which takes more punctuation.
-fn payments(listed: [Scoped] = []) -> Fitter {
-  Fitter.with_scopes(Alphabet.new(letters + ",-/'?"), listed)
-}
-
-// The same, with an empty catch-all.
-fn deleting(listed: [Scoped] = []) -> Fitter { payments(listed).with_catch_all("", 10) }
-
 test "an empty catch-all doesn't join a reference to the amount after it" {
   pieces: List<Piece> = [:free("Invoice "), :protected("2027114"), :free("\n50 EUR")]
-  expect deleting().fit_pieces(pieces, 140) fails :unwritable(Obstacle { char: '\n', position: 15 })
+  bank = scoped([]).with_catch_all("", 10)
+  expect bank.fit_pieces(pieces, 140) fails :unwritable(Obstacle { char: '\n', position: 15 })
 
-  spaced = deleting([anywhere("\n", " ", 1)])
+  spaced = scoped([anywhere("\n", " ", 1)]).with_catch_all("", 10)
   expect spaced.fit_pieces(pieces, 22) == fitted("Invoice 2027114 50 EUR", 22, 1)
   expect spaced.fit_pieces(pieces, 21) fails :too_long(22)
-  expect payments().with_catch_all("?", 100).fit_pieces(pieces, 140)
+  expect scoped([]).with_catch_all("?", 100).fit_pieces(pieces, 140)
     == fitted("Invoice 2027114?50 EUR", 22, 100)
 }
 
 test "an empty catch-all deletes nothing next to a digit, though a listed substitution may" {
-  expect deleting().fit("Refund −50", 140) fails :unwritable(Obstacle { char: '−', position: 7 })
-  expect deleting().fit("3×4", 140) fails :unwritable(Obstacle { char: '×', position: 1 })
-  expect deleting().fit("1½ h", 140) fails :unwritable(Obstacle { char: '½', position: 1 })
-  expect deleting().fit("a#b 5 🙏", 140) == fitted("ab 5 ", 5, 20)
-  expect deleting([anywhere("#", "", 20)]).fit("No #12", 140) == fitted("No 12", 5, 20)
+  bank = scoped([]).with_catch_all("", 10)
+  expect bank.fit("Refund −50", 140) fails :unwritable(Obstacle { char: '−', position: 7 })
+  expect bank.fit("3×4", 140) fails :unwritable(Obstacle { char: '×', position: 1 })
+  expect bank.fit("1½ h", 140) fails :unwritable(Obstacle { char: '½', position: 1 })
+  expect bank.fit("a#b 5 🙏", 140) == fitted("ab 5 ", 5, 20)
+
+  listing = scoped([anywhere("#", "", 20)]).with_catch_all("", 10)
+  expect listing.fit("No #12", 140) == fitted("No 12", 5, 20)
 }
 
 test "an empty catch-all saves no space next to a digit" {
-  bank = deleting([anywhere("€", "EUR", 1)])
+  bank = scoped([anywhere("€", "EUR", 1)]).with_catch_all("", 10)
   expect bank.fit("50€", 5) == fitted("50EUR", 5, 1)
   expect bank.fit("50€", 4) fails :too_long(5)
   expect bank.fit("50 €", 4) == fitted("50 ", 3, 10)
 }
 
 test "a digit stops an empty catch-all further down a chain, and from inside a replacement" {
-  bank = deleting([anywhere("No", "№", 1)])
+  bank = scoped([anywhere("No", "№", 1)]).with_catch_all("", 10)
   expect bank.fit("No5", 2) fails :too_long(3)
   expect bank.fit("No 5", 2) == fitted(" 5", 2, 11)
-  expect deleting([anywhere("half", "1\u{2044}2", 1)]).fit("half", 3) fails :too_long(4)
+
+  fraction = scoped([anywhere("half", "1\u{2044}2", 1)]).with_catch_all("", 10)
+  expect fraction.fit("half", 3) fails :too_long(4)
 }
 
 test "a digit of any script stops an empty catch-all, whatever becomes of that digit" {
-  bank = deleting([anywhere("٣", each("3", ""), 1)])
+  bank = scoped([anywhere("٣", each("3", ""), 1)]).with_catch_all("", 10)
   expect bank.fit("٣#", 140) fails :unwritable(Obstacle { char: '#', position: 1 })
   expect bank.fit("#٣", 140) fails :unwritable(Obstacle { char: '#', position: 0 })
 }
 
 test "a catch-all that isn't empty is used next to a digit, even if it's then deleted" {
-  bank = deleting([anywhere("?", "", 1)]).with_catch_all("?", 100)
+  bank = scoped([anywhere("?", "", 1)]).with_catch_all("", 10).with_catch_all("?", 100)
   expect bank.fit("3×4", 3) == fitted("3?4", 3, 100)
   expect bank.fit("3×4", 2) == fitted("34", 2, 101)
   expect bank.with_catch_all("", 10).fit("3×4", 3) fails :unwritable(Obstacle {
@@ -393,7 +384,7 @@ test "a catch-all that isn't empty is used next to a digit, even if it's then de
 
 test "a soft hyphen or a joiner doesn't end a word, though a hyphen does" {
   hidden = each("\u{ad}", "\u{200c}", "\u{200d}", "\u{2060}")
-  bank = payments([word("and", "+", 2), anywhere(hidden, "", 0)])
+  bank = scoped([word("and", "+", 2), anywhere(hidden, "", 0)])
   expect bank.fit("Rol{hidden}and", 6) == fitted("Roland", 6, 0)
   expect bank.fit("Rol{hidden}and", 5) fails :too_long(6)
   expect bank.fit(each("and{hidden}", "{hidden}and"), 2) fails :too_long(3)
@@ -401,7 +392,7 @@ test "a soft hyphen or a joiner doesn't end a word, though a hyphen does" {
 }
 
 test "an apostrophe inside a name doesn't end a word, though a quotation mark does" {
-  bank = payments([word("or", "/", 2), anywhere("’", "'", 0)])
+  bank = scoped([word("or", "/", 2), anywhere("’", "'", 0)])
   mark = each("'", "’")
   expect bank.fit("Cote d{mark}or or Lyon", 16) == fitted("Cote d'or / Lyon", 16, 2)
   expect bank.fit("Cote d{mark}or or Lyon", 15) fails :too_long(16)
@@ -409,7 +400,7 @@ test "an apostrophe inside a name doesn't end a word, though a quotation mark do
 }
 
 test "an apostrophe joins letters, marks and digits, even protected ones, and nothing else" {
-  bank = payments([word("or", "/", 2), anywhere("\u{301}", "", 0), anywhere("\u{ad}", "", 0)])
+  bank = scoped([word("or", "/", 2), anywhere("\u{301}", "", 0), anywhere("\u{ad}", "", 0)])
   expect bank.fit(each("or's", "e\u{301}'or", "5'or"), 3) fails :too_long(4)
   expect bank.fit_pieces([:protected("d"), :free("'"), :free("or")], 3) fails :too_long(4)
   expect bank.fit("d\u{ad}'or", 3) == fitted("d'/", 3, 2)
@@ -417,7 +408,7 @@ test "an apostrophe joins letters, marks and digits, even protected ones, and no
 }
 
 test "both sides of an apostrophe have to be in the text, or both in one replacement" {
-  bank = payments([
+  bank = scoped([
     word("or", "/", 2),
     anywhere("①", "d'or", 0),
     anywhere("②", "'or", 0),
@@ -430,13 +421,13 @@ test "both sides of an apostrophe have to be in the text, or both in one replace
 }
 
 test "a start of unwritable text that ends in an apostrophe is judged by what follows it" {
-  bank = payments([word("é", "e", 1)])
+  bank = scoped([word("é", "e", 1)])
   expect bank.fit("é'ß", 99) fails :unwritable(Obstacle { char: 'é', position: 0 })
   expect bank.fit("é'#", 99) fails :unwritable(Obstacle { char: '#', position: 2 })
 }
 
 test "a full stop or a comma inside a number doesn't end a word, though one after it does" {
-  bank = payments([word("000", "k", 1)])
+  bank = scoped([word("000", "k", 1)])
   expect bank.fit("0.000 or 5,000.50", 13) fails :too_long(17)
   expect bank.fit("5 000.", 4) == fitted("5 k.", 4, 1)
   expect bank.fit(each("5,000", "000.5"), 4) fails :too_long(5)
@@ -444,7 +435,7 @@ test "a full stop or a comma inside a number doesn't end a word, though one afte
 }
 
 test "a separator joins digits of any script, in the text or in one replacement" {
-  bank = payments([
+  bank = scoped([
     word("000", "k", 1),
     anywhere("٣", "3", 0),
     anywhere("①", "1,000", 0),
@@ -457,28 +448,29 @@ test "a separator joins digits of any script, in the text or in one replacement"
 }
 
 test "a separator inside a number isn't a digit, so it doesn't stop an empty catch-all" {
-  bank = deleting([anywhere("5", "#", 1), word("5", "", 0)])
+  bank = scoped([anywhere("5", "#", 1), word("5", "", 0)]).with_catch_all("", 10)
   expect bank.fit("1.5", 2) == fitted("1.", 2, 11)
 }
 
 test "a replacement can run into a number, as it was listed" {
-  expect payments([anywhere("½", "1/2", 1)]).fit("1½ kg", 140) == fitted("11/2 kg", 7, 1)
+  expect scoped([anywhere("½", "1/2", 1)]).fit("1½ kg", 140) == fitted("11/2 kg", 7, 1)
 }
 
 test "a space keeps a fraction apart from its number, until a tight budget drops it" {
   halves = [word("½", "1/2", 1), anywhere("½", " 1/2", 2)]
-  expect payments(halves).fit("1½ kg or ½ kg", 140) == fitted("1 1/2 kg or 1/2 kg", 18, 3)
-  expect payments(halves).fit("1½ kg", 6) fails :too_long(8)
-  expect payments(halves + [anywhere(" ", "", 5)]).fit("1½ kg", 6) == fitted("11/2kg", 6, 12)
+  expect scoped(halves).fit("1½ kg or ½ kg", 140) == fitted("1 1/2 kg or 1/2 kg", 18, 3)
+  expect scoped(halves).fit("1½ kg", 6) fails :too_long(8)
+  expect scoped(halves + [anywhere(" ", "", 5)]).fit("1½ kg", 6) == fitted("11/2kg", 6, 12)
 }
 
 test "the rules don't guess what a sign, a mark, a name or a web address means" {
-  expect deleting().fit("− 50 €", 140) == fitted(" 50 ", 4, 20)
-  expect deleting().fit("u\u{308}", 140) == fitted("u", 1, 10)
-  expect catching("?", 10).fit("u\u{308}", 140) == fitted("u?", 2, 10)
-  expect deleting().fit("Иван", 140) == fitted("", 0, 40)
+  deleting = scoped([]).with_catch_all("", 10)
+  expect deleting.fit("− 50 €", 140) == fitted(" 50 ", 4, 20)
+  expect deleting.fit("u\u{308}", 140) == fitted("u", 1, 10)
+  expect scoped([]).with_catch_all("?", 10).fit("u\u{308}", 140) == fitted("u?", 2, 10)
+  expect deleting.fit("Иван", 140) == fitted("", 0, 40)
 
-  bank = payments([word("and", "+", 2)])
+  bank = scoped([word("and", "+", 2)])
   expect bank.fit("smith-and-sons.com", 16) == fitted("smith-+-sons.com", 16, 2)
   expect bank.fit_pieces([:protected("smith-and-sons.com")], 16) fails :too_long(18)
 }
