@@ -23,6 +23,8 @@ fn word(from: Str, to: Str, penalty: Int) -> Scoped {
 
 fn fitted(text: Str, width: Int, penalty: Int) -> Fitted { Fitted { text, width, penalty } }
 
+// Budgets and penalties
+
 test "a tighter budget costs more, until nothing fits" {
   printer = device([("é", "e", 1), ("€", "EUR", 1), ("€", "E", 4), (" ", "", 2)])
   expect printer.fit("café 5€", Int.max_value()) == fitted("cafe 5EUR", 9, 2)
@@ -44,14 +46,29 @@ test "a wide character takes two units, and may be replaced to save one" {
   expect pager.fit("5€", 1) fails :too_long(2)
 }
 
-test "a chain adds up its penalties, and can beat a direct substitution" {
-  printer = device([("ǽ", "ae", 9), ("ǽ", "æ", 1), ("æ", "aé", 2), ("é", "e", 4)])
-  expect printer.fit("ǽ", 2) == fitted("ae", 2, 7)
-}
-
 test "the choice is made across the whole text, where the best saving per unit would lose" {
   printer = device([("abcd", "a", 6), ("xyz", "x", 5), ("uvw", "u", 5), ("q", "", 9)])
   expect printer.fit("abcdxyzuvwq", 7) == fitted("abcdxuq", 7, 10)
+}
+
+test "a free substitution that saves space is used whenever the text has to change" {
+  printer = device([("é", "e", 1), ("and", "n", 0)])
+  expect printer.fit("sandy cafe", 99) == fitted("sandy cafe", 10, 0)
+  expect printer.fit("sandy café", 99) == fitted("sny cafe", 8, 1)
+}
+
+test "empty text fits in no space, and nothing fits in less" {
+  printer = device([("é", "", 1)])
+  expect printer.fit("", 0) == fitted("", 0, 0)
+  expect printer.fit("é", 0) == fitted("", 0, 1)
+  expect printer.fit(each("", "é"), each(-1, Int.min_value())) fails :too_long(0)
+}
+
+// Chains and matches
+
+test "a chain adds up its penalties, and can beat a direct substitution" {
+  printer = device([("ǽ", "ae", 9), ("ǽ", "æ", 1), ("æ", "aé", 2), ("é", "e", 4)])
+  expect printer.fit("ǽ", 2) == fitted("ae", 2, 7)
 }
 
 test "several characters can be replaced at once, but not across the edge of a replacement" {
@@ -70,17 +87,7 @@ test "a word has to be listed as it's spelled in the text, and matches can't sha
   )
 }
 
-test "a free substitution that saves space is used whenever the text has to change" {
-  printer = device([("é", "e", 1), ("and", "n", 0)])
-  expect printer.fit("sandy cafe", 99) == fitted("sandy cafe", 10, 0)
-  expect printer.fit("sandy café", 99) == fitted("sny cafe", 8, 1)
-}
-
-test "the largest Int as a penalty is too large to count, even at the smallest budget" {
-  printer = device([("☃", "x", Int.max_value())])
-  expect printer.fit("☃", 0) fails :too_long(1)
-  expect printer.fit("☃", 1) fails :overflow
-}
+// Ties
 
 test "a tie goes to the narrower version, then keeps the earlier text, then follows the list" {
   expect device([("é", "ee", 1), ("é", "e", 1)]).fit("é", 9) == fitted("e", 1, 1)
@@ -113,17 +120,18 @@ test "a tie has a winner even if the substitutions that are listed first form a 
   expect printer.fit("①②", 9) == fitted("ba", 2, 2)
 }
 
-test "empty text fits in no space, and nothing fits in less" {
-  printer = device([("é", "", 1)])
-  expect printer.fit("", 0) == fitted("", 0, 0)
-  expect printer.fit("é", 0) == fitted("", 0, 1)
-  expect printer.fit(each("", "é"), each(-1, Int.min_value())) fails :too_long(0)
-}
+// Failures
 
 test "text that can't be written names the first character in the way" {
   printer = device([("é", "e", 1), ("☃", "❄", 1), ("\r\n", " ", 0)])
   expect printer.fit("é☃ß", each(0, 99)) fails :unwritable(Obstacle { char: '☃', position: 1 })
   expect printer.fit("\r\n\n", 99) fails :unwritable(Obstacle { char: '\n', position: 2 })
+}
+
+test "the largest Int as a penalty is too large to count, even at the smallest budget" {
+  printer = device([("☃", "x", Int.max_value())])
+  expect printer.fit("☃", 0) fails :too_long(1)
+  expect printer.fit("☃", 1) fails :overflow
 }
 
 test "a failure says what to do about it" {
@@ -132,6 +140,13 @@ test "a failure says what to do about it" {
     == "U+00DF at position 2 can't be written in the alphabet"
   expect "{FitError.overflow}" == "the text's penalty or width is too large to count"
 }
+
+test "a bad substitution is named by its place in the list, whatever its scope" {
+  expect scoped([anywhere("a", "", 1), word("", "a", 1)]) fails :empty_from(1)
+  expect scoped([word("a", "", 1), anywhere("a", "", -1)]) fails :negative_penalty(1)
+}
+
+// Pieces
 
 test "a protected piece comes out as it went in, and counts toward the budget" {
   bank = device([("Rechnung", "Rg.", 3), (" ", "", 5), ("ü", "ue", 1), ("ü", "u", 2)])
@@ -164,6 +179,8 @@ test "a protected character that isn't allowed can't be written, though it has a
     })
 }
 
+// Whole words
+
 test "a whole-word substitution leaves names alone" {
   printer = scoped([word("and", "+", 2)])
   expect printer.fit("Sandra and Roland", 17) == fitted("Sandra and Roland", 17, 0)
@@ -172,18 +189,6 @@ test "a whole-word substitution leaves names alone" {
 
   ordinary = each(device([("and", "+", 2)]), scoped([anywhere("and", "+", 2)]))
   expect ordinary.fit("Sandra and Roland", 15) == fitted("Sandra and Rol+", 15, 2)
-}
-
-test "letters, marks and digits are word characters, whether or not the device allows them" {
-  printer = scoped([
-    word("and", "+", 2),
-    anywhere("é", "e", 1),
-    anywhere("\u{301}", "", 1),
-    anywhere("_", " ", 1),
-  ])
-  text = "andé and\u{301} and2 and_and"
-  expect printer.fit(text, 17) == fitted("ande and and2 + +", 17, 7)
-  expect printer.fit(text, 16) fails :too_long(17)
 }
 
 test "the test for a whole word is the same whatever the match holds" {
@@ -241,10 +246,86 @@ test "each start of unwritable text is judged with its neighbours in the whole t
   })
 }
 
-test "a bad substitution is named by its place in the list, whatever its scope" {
-  expect scoped([anywhere("a", "", 1), word("", "a", 1)]) fails :empty_from(1)
-  expect scoped([word("a", "", 1), anywhere("a", "", -1)]) fails :negative_penalty(1)
+test "a start of unwritable text that ends in an apostrophe is judged by what follows it" {
+  bank = scoped([word("é", "e", 1)])
+  expect bank.fit("é'ß", 99) fails :unwritable(Obstacle { char: 'é', position: 0 })
+  expect bank.fit("é'#", 99) fails :unwritable(Obstacle { char: '#', position: 2 })
 }
+
+// Which characters are part of a word
+
+test "letters, marks and digits are word characters, whether or not the device allows them" {
+  printer = scoped([
+    word("and", "+", 2),
+    anywhere("é", "e", 1),
+    anywhere("\u{301}", "", 1),
+    anywhere("_", " ", 1),
+  ])
+  text = "andé and\u{301} and2 and_and"
+  expect printer.fit(text, 17) == fitted("ande and and2 + +", 17, 7)
+  expect printer.fit(text, 16) fails :too_long(17)
+}
+
+test "a soft hyphen or a joiner doesn't end a word, though a hyphen does" {
+  hidden = each("\u{ad}", "\u{200c}", "\u{200d}", "\u{2060}")
+  bank = scoped([word("and", "+", 2), anywhere(hidden, "", 0)])
+  expect bank.fit("Rol{hidden}and", 6) == fitted("Roland", 6, 0)
+  expect bank.fit("Rol{hidden}and", 5) fails :too_long(6)
+  expect bank.fit(each("and{hidden}", "{hidden}and"), 2) fails :too_long(3)
+  expect bank.fit("a-and-b", 5) == fitted("a-+-b", 5, 2)
+}
+
+test "an apostrophe inside a name doesn't end a word, though a quotation mark does" {
+  bank = scoped([word("or", "/", 2), anywhere("’", "'", 0)])
+  mark = each("'", "’")
+  expect bank.fit("Cote d{mark}or or Lyon", 16) == fitted("Cote d'or / Lyon", 16, 2)
+  expect bank.fit("Cote d{mark}or or Lyon", 15) fails :too_long(16)
+  expect bank.fit("say {mark}or{mark}", 7) == fitted("say '/'", 7, 2)
+}
+
+test "an apostrophe joins letters, marks and digits, even protected ones, and nothing else" {
+  bank = scoped([word("or", "/", 2), anywhere("\u{301}", "", 0), anywhere("\u{ad}", "", 0)])
+  expect bank.fit(each("or's", "e\u{301}'or", "5'or"), 3) fails :too_long(4)
+  expect bank.fit_pieces([:protected("d"), :free("'"), :free("or")], 3) fails :too_long(4)
+  expect bank.fit("d\u{ad}'or", 3) == fitted("d'/", 3, 2)
+  expect bank.fit("d''or", 4) == fitted("d''/", 4, 2)
+}
+
+test "both sides of an apostrophe have to be in the text, or both in one replacement" {
+  bank = scoped([
+    word("or", "/", 2),
+    anywhere("①", "d'or", 0),
+    anywhere("②", "'or", 0),
+    anywhere("③", "or", 0),
+    anywhere("é", "or", 0),
+  ])
+  expect bank.fit("①", 3) fails :too_long(4)
+  expect bank.fit("d'é", 3) fails :too_long(4)
+  expect bank.fit(each("d②", "d'③"), 3) == fitted("d'/", 3, 2)
+}
+
+test "a full stop or a comma inside a number doesn't end a word, though one after it does" {
+  bank = scoped([word("000", "k", 1)])
+  expect bank.fit("0.000 or 5,000.50", 13) fails :too_long(17)
+  expect bank.fit("5 000.", 4) == fitted("5 k.", 4, 1)
+  expect bank.fit(each("5,000", "000.5"), 4) fails :too_long(5)
+  expect bank.fit("a.000,b", 5) == fitted("a.k,b", 5, 1)
+}
+
+test "a separator joins digits of any script, in the text or in one replacement" {
+  bank = scoped([
+    word("000", "k", 1),
+    anywhere("٣", "3", 0),
+    anywhere("①", "1,000", 0),
+    anywhere("②", ",000", 0),
+    anywhere("③", "000", 0),
+  ])
+  expect bank.fit(each("٣,000", "①"), 4) fails :too_long(5)
+  expect bank.fit_pieces([:protected("5"), :free(","), :free("000")], 4) fails :too_long(5)
+  expect bank.fit(each("5②", "5,③"), 3) == fitted("5,k", 3, 1)
+}
+
+// The catch-all
 
 test "a catch-all replaces a character that would have stopped the text" {
   strict = device([("ü", "ue", 1)])
@@ -327,6 +408,8 @@ test "a bad catch-all is refused, with the reason" {
     == "the catch-all has U+002A, which isn't in the alphabet"
 }
 
+// The catch-all next to digits
+
 test "an empty catch-all doesn't join a reference to the amount after it" {
   pieces: List<Piece> = [:free("Invoice "), :protected("2027114"), :free("\n50 EUR")]
   bank = scoped([]).with_catch_all("", 10)
@@ -372,6 +455,11 @@ test "a digit of any script stops an empty catch-all, whatever becomes of that d
   expect bank.fit("#٣", 140) fails :unwritable(Obstacle { char: '#', position: 0 })
 }
 
+test "a separator inside a number isn't a digit, so it doesn't stop an empty catch-all" {
+  bank = scoped([anywhere("5", "#", 1), word("5", "", 0)]).with_catch_all("", 10)
+  expect bank.fit("1.5", 2) == fitted("1.", 2, 11)
+}
+
 test "a catch-all that isn't empty is used next to a digit, even if it's then deleted" {
   bank = scoped([anywhere("?", "", 1)]).with_catch_all("", 10).with_catch_all("?", 100)
   expect bank.fit("3×4", 3) == fitted("3?4", 3, 100)
@@ -382,75 +470,7 @@ test "a catch-all that isn't empty is used next to a digit, even if it's then de
   })
 }
 
-test "a soft hyphen or a joiner doesn't end a word, though a hyphen does" {
-  hidden = each("\u{ad}", "\u{200c}", "\u{200d}", "\u{2060}")
-  bank = scoped([word("and", "+", 2), anywhere(hidden, "", 0)])
-  expect bank.fit("Rol{hidden}and", 6) == fitted("Roland", 6, 0)
-  expect bank.fit("Rol{hidden}and", 5) fails :too_long(6)
-  expect bank.fit(each("and{hidden}", "{hidden}and"), 2) fails :too_long(3)
-  expect bank.fit("a-and-b", 5) == fitted("a-+-b", 5, 2)
-}
-
-test "an apostrophe inside a name doesn't end a word, though a quotation mark does" {
-  bank = scoped([word("or", "/", 2), anywhere("’", "'", 0)])
-  mark = each("'", "’")
-  expect bank.fit("Cote d{mark}or or Lyon", 16) == fitted("Cote d'or / Lyon", 16, 2)
-  expect bank.fit("Cote d{mark}or or Lyon", 15) fails :too_long(16)
-  expect bank.fit("say {mark}or{mark}", 7) == fitted("say '/'", 7, 2)
-}
-
-test "an apostrophe joins letters, marks and digits, even protected ones, and nothing else" {
-  bank = scoped([word("or", "/", 2), anywhere("\u{301}", "", 0), anywhere("\u{ad}", "", 0)])
-  expect bank.fit(each("or's", "e\u{301}'or", "5'or"), 3) fails :too_long(4)
-  expect bank.fit_pieces([:protected("d"), :free("'"), :free("or")], 3) fails :too_long(4)
-  expect bank.fit("d\u{ad}'or", 3) == fitted("d'/", 3, 2)
-  expect bank.fit("d''or", 4) == fitted("d''/", 4, 2)
-}
-
-test "both sides of an apostrophe have to be in the text, or both in one replacement" {
-  bank = scoped([
-    word("or", "/", 2),
-    anywhere("①", "d'or", 0),
-    anywhere("②", "'or", 0),
-    anywhere("③", "or", 0),
-    anywhere("é", "or", 0),
-  ])
-  expect bank.fit("①", 3) fails :too_long(4)
-  expect bank.fit("d'é", 3) fails :too_long(4)
-  expect bank.fit(each("d②", "d'③"), 3) == fitted("d'/", 3, 2)
-}
-
-test "a start of unwritable text that ends in an apostrophe is judged by what follows it" {
-  bank = scoped([word("é", "e", 1)])
-  expect bank.fit("é'ß", 99) fails :unwritable(Obstacle { char: 'é', position: 0 })
-  expect bank.fit("é'#", 99) fails :unwritable(Obstacle { char: '#', position: 2 })
-}
-
-test "a full stop or a comma inside a number doesn't end a word, though one after it does" {
-  bank = scoped([word("000", "k", 1)])
-  expect bank.fit("0.000 or 5,000.50", 13) fails :too_long(17)
-  expect bank.fit("5 000.", 4) == fitted("5 k.", 4, 1)
-  expect bank.fit(each("5,000", "000.5"), 4) fails :too_long(5)
-  expect bank.fit("a.000,b", 5) == fitted("a.k,b", 5, 1)
-}
-
-test "a separator joins digits of any script, in the text or in one replacement" {
-  bank = scoped([
-    word("000", "k", 1),
-    anywhere("٣", "3", 0),
-    anywhere("①", "1,000", 0),
-    anywhere("②", ",000", 0),
-    anywhere("③", "000", 0),
-  ])
-  expect bank.fit(each("٣,000", "①"), 4) fails :too_long(5)
-  expect bank.fit_pieces([:protected("5"), :free(","), :free("000")], 4) fails :too_long(5)
-  expect bank.fit(each("5②", "5,③"), 3) == fitted("5,k", 3, 1)
-}
-
-test "a separator inside a number isn't a digit, so it doesn't stop an empty catch-all" {
-  bank = scoped([anywhere("5", "#", 1), word("5", "", 0)]).with_catch_all("", 10)
-  expect bank.fit("1.5", 2) == fitted("1.", 2, 11)
-}
+// What can still change a meaning
 
 test "a replacement can run into a number, as it was listed" {
   expect scoped([anywhere("½", "1/2", 1)]).fit("1½ kg", 140) == fitted("11/2 kg", 7, 1)
