@@ -120,6 +120,13 @@ test "a tie has a winner even if the substitutions that are listed first form a 
   expect printer.fit("①②", 9) == fitted("ba", 2, 2)
 }
 
+test "a tie between a whole-word substitution and an ordinary one follows the list" {
+  whole = word("&", "+", 1)
+  ordinary = anywhere("&", "n", 1)
+  expect scoped([whole, ordinary]).fit("A & B&C", 140) == fitted("A + BnC", 7, 2)
+  expect scoped([ordinary, whole]).fit("A & B&C", 140) == fitted("A n BnC", 7, 2)
+}
+
 // Failures
 
 test "text that can't be written names the first character in the way" {
@@ -155,6 +162,15 @@ test "a protected piece comes out as it went in, and counts toward the budget" {
   expect bank.fit_pieces(pieces, 19) == fitted("Rg. 2027 114 Muller", 19, 5)
   expect bank.fit_pieces(pieces, 17) == fitted("Rg.2027 114Muller", 17, 15)
   expect bank.fit_pieces(pieces, 16) fails :too_long(17)
+}
+
+test "a wide character is dropped from a free piece, and kept in a protected one" {
+  printer = device([("[", "", 1), ("]", "", 1)])
+  pieces: List<Piece> = [:free("[a] "), :protected("[7]")]
+  expect printer.fit_pieces(pieces, 11) == fitted("[a] [7]", 11, 0)
+  expect printer.fit_pieces(pieces, 10) == fitted("[a [7]", 9, 1)
+  expect printer.fit_pieces(pieces, 7) == fitted("a [7]", 7, 2)
+  expect printer.fit_pieces(pieces, 6) fails :too_long(7)
 }
 
 test "a match runs across free and empty pieces, but includes no protected character" {
@@ -382,6 +398,14 @@ test "a catch-all works with pieces, and makes no whole word" {
   expect bank.fit_pieces(pieces, 16) fails :too_long(17)
 }
 
+test "with a free catch-all and a free whole word, only text that has to change does" {
+  bank = scoped([word("and", "+", 0)]).with_catch_all("?", 0)
+  pieces: List<Piece> = [:free("up and "), :protected("go")]
+  expect bank.fit_pieces(pieces, 9) == fitted("up and go", 9, 0)
+  expect bank.fit_pieces(pieces, 8) == fitted("up + go", 7, 0)
+  expect bank.fit("up and go #", 140) == fitted("up + go ?", 9, 0)
+}
+
 test "a catch-all's replacement has the neighbours of the character that it replaced" {
   bank = scoped([word("[?]", "?", 0)]).with_catch_all("[?]", 1)
   expect bank.fit("# a# #a", 99) == fitted("? a[?] [?]a", 15, 3)
@@ -391,6 +415,15 @@ test "a catch-all doesn't touch a protected piece" {
   bank = scoped([]).with_catch_all(each("?", ""), 1)
   pieces: List<Piece> = [:free("# "), :protected("20#7")]
   expect bank.fit_pieces(pieces, each(0, 99)) fails :unwritable(Obstacle { char: '#', position: 4 })
+}
+
+test "a catch-all's penalties overflow across pieces, unless the text is too long anyway" {
+  bank = scoped([]).with_catch_all("?", 1 << 62)
+  expect bank.fit_pieces([:free("#"), :protected("7")], 2) == fitted("?7", 2, 1 << 62)
+
+  pieces: List<Piece> = [:free("#"), :protected("7"), :free("#")]
+  expect bank.fit_pieces(pieces, 3) fails :overflow
+  expect bank.fit_pieces(pieces, 2) fails :too_long(3)
 }
 
 test "a second catch-all takes the place of the first" {
@@ -455,6 +488,18 @@ test "a digit of any script stops an empty catch-all, whatever becomes of that d
   expect bank.fit("#٣", 140) fails :unwritable(Obstacle { char: '#', position: 0 })
 }
 
+test "an empty catch-all deletes a lone digit that the device lacks, but not one of a pair" {
+  bank = scoped([]).with_catch_all("", 10)
+  expect bank.fit("a ٣ b", 140) == fitted("a  b", 4, 10)
+  expect bank.fit("a ٣٣ b", 140) fails :unwritable(Obstacle { char: '٣', position: 2 })
+}
+
+test "on a device that allows nothing, an empty catch-all deletes all but a digit's neighbours" {
+  mute = Fitter.new(Alphabet.new(""), []).with_catch_all("", 10)
+  expect mute.fit("abc", 0) == fitted("", 0, 30)
+  expect mute.fit("ab1", 0) fails :unwritable(Obstacle { char: 'b', position: 1 })
+}
+
 test "a separator inside a number isn't a digit, so it doesn't stop an empty catch-all" {
   bank = scoped([anywhere("5", "#", 1), word("5", "", 0)]).with_catch_all("", 10)
   expect bank.fit("1.5", 2) == fitted("1.", 2, 11)
@@ -470,6 +515,16 @@ test "a catch-all that isn't empty is used next to a digit, even if it's then de
   })
 }
 
+test "only the latest catch-all decides whether digits matter, and whole words stay as they were" {
+  strict = scoped([word("and", "+", 2)])
+  marking = strict.with_catch_all("", 10).with_catch_all("?", 1)
+  expect marking.fit("and #and 5#", 7) == fitted("+ ?+ 5?", 7, 6)
+  expect marking.fit("and #and 5#", 6) fails :too_long(7)
+
+  deleting = strict.with_catch_all("?", 1).with_catch_all("", 10)
+  expect deleting.fit("and #and 5#", 140) fails :unwritable(Obstacle { char: '#', position: 10 })
+}
+
 // What can still change a meaning
 
 test "a replacement can run into a number, as it was listed" {
@@ -481,6 +536,12 @@ test "a space keeps a fraction apart from its number, until a tight budget drops
   expect scoped(halves).fit("1½ kg or ½ kg", 140) == fitted("1 1/2 kg or 1/2 kg", 18, 3)
   expect scoped(halves).fit("1½ kg", 6) fails :too_long(8)
   expect scoped(halves + [anywhere(" ", "", 5)]).fit("1½ kg", 6) == fitted("11/2kg", 6, 12)
+}
+
+test "that space doesn't keep a fraction apart from a number after it" {
+  printer = scoped([word("½", "1/2", 1), anywhere("½", " 1/2", 2)])
+  expect printer.fit("½5", 140) == fitted(" 1/25", 5, 2)
+  expect printer.fit("½5", 4) fails :too_long(5)
 }
 
 test "the rules don't guess what a sign, a mark, a name or a web address means" {
