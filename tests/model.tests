@@ -2,7 +2,8 @@
 
 import fitter { Alphabet, FitError, Fitted, Fitter, Obstacle, Piece, Scoped, Substitution }
 import random
-import ./spans { Entry, Link, Span, entries, random_pieces, random_scopes, spelled_out }
+import ./drawing { random_pieces, random_scopes, random_substitutions, random_text }
+import ./spans { Entry, Link, Span, entries, spelled_out }
 
 // The device takes "€" in two units, and the rest of these in one.
 const allowed: List<Text> = ["a", "é", "1", "'", ".", "€"]
@@ -87,32 +88,11 @@ fn compare(listed: [Entry], span: Span, fit: fn(Int) -> Fitted fails FitError) -
   answers.size
 }
 
-fn random_text(edit rng: random.Rng, size: Int, among: [Text] = symbols) -> Text {
-  var text = ""
-  for _ in 0..size { text.add(among[rng.below(among.size)]) }
-  text
-}
-
-fn random_table(
-  edit rng: random.Rng,
-  most: Int = 6,
-  among: [Text] = symbols,
-) -> List<Substitution> {
-  var substitutions = List<Substitution>()
-  for _ in 0..rng.below(most + 1) {
-    from = random_text(edit rng, if rng.below(4) == 0 { 2 } else { 1 }, among)
-    to = random_text(edit rng, rng.below(3), among)
-    substitutions.push(Substitution { from, to, penalty: rng.below(4) })
-  }
-
-  substitutions
-}
-
 test "it agrees with the model on random tables, which have cycles, overlaps and ties" {
   var rng = random.new(1), unwritable = 0, with_trades = 0
   for _ in 0..15_000 {
-    substitutions = random_table(edit rng)
-    text = random_text(edit rng, rng.below(6))
+    substitutions = random_substitutions(edit rng, symbols, most: 6)
+    text = random_text(edit rng, symbols, rng.below(6))
     device = Fitter.new(alphabet, substitutions)
     listed = substitutions.map(substitution => Entry { substitution })
     answers = compare(listed, Span.new(text), budget => device.fit(text, budget))
@@ -128,8 +108,8 @@ test "it agrees with the model on whole words and protected pieces" {
   set_time_limit(120s)
   var rng = random.new(2), unwritable = 0, with_trades = 0
   for _ in 0..15_000 {
-    listed = random_scopes(edit rng, random_table(edit rng))
-    pieces = random_pieces(edit rng, random_text(edit rng, rng.below(6)))
+    listed = random_scopes(edit rng, random_substitutions(edit rng, symbols, most: 6))
+    pieces = random_pieces(edit rng, random_text(edit rng, symbols, rng.below(6)))
     device = Fitter.with_scopes(alphabet, listed)
     answers = compare(entries(listed), Span.of(pieces), budget => device.fit_pieces(pieces, budget))
     if answers == 0 { unwritable += 1 }
@@ -144,13 +124,13 @@ test "it agrees with the model when there's a catch-all" {
   set_time_limit(120s)
   var rng = random.new(3), unwritable = 0, with_trades = 0
   for _ in 0..10_000 {
-    listed = random_scopes(edit rng, random_table(edit rng, most: 4))
-    to = List.filled_by(rng.below(3), _ => symbols[rng.below(3)]).join("")
+    listed = random_scopes(edit rng, random_substitutions(edit rng, symbols, most: 4))
+    to = random_text(edit rng, symbols[..3], rng.below(3))
     penalty = rng.below(4)
     device = Fitter.with_scopes(alphabet, listed).with_catch_all(to, penalty)
     all = entries(listed) + spelled_out(symbols[3..], to, penalty)
 
-    text = random_text(edit rng, rng.below(5))
+    text = random_text(edit rng, symbols, rng.below(5))
     answers = compare(all, Span.new(text), budget => device.fit(text, budget))
     expect answers > 0
     if answers >= 3 { with_trades += 1 }
@@ -169,13 +149,13 @@ test "it agrees with the model when a catch-all meets digits" {
   among: List<Text> = ["1", "€", "٣", "x", "😀"]
   var rng = random.new(4), stopped_by_a_digit = 0, with_trades = 0
   for _ in 0..10_000 {
-    listed = random_scopes(edit rng, random_table(edit rng, 3, among))
-    to = random_text(edit rng, if rng.below(4) == 0 { 1 } else { 0 }, among[..2])
+    listed = random_scopes(edit rng, random_substitutions(edit rng, among, most: 3))
+    to = random_text(edit rng, among[..2], if rng.below(4) == 0 { 1 } else { 0 })
     penalty = rng.below(4)
     device = Fitter.with_scopes(alphabet, listed).with_catch_all(to, penalty)
     all = entries(listed) + spelled_out(among[2..], to, penalty)
 
-    text = random_text(edit rng, rng.below(6), among)
+    text = random_text(edit rng, among, rng.below(6))
     answers = compare(all, Span.new(text), budget => device.fit(text, budget))
     if answers == 0 { stopped_by_a_digit += 1 }
     if answers >= 2 { with_trades += 1 }
@@ -193,13 +173,13 @@ test "it agrees with the model when a catch-all meets digits" {
 fn compare_on_words(edit rng: random.Rng, parts: [Text], joints: [Text]) {
   var unwritable = 0, with_trades = 0
   for _ in 0..5000 {
-    among = [parts, parts, joints].map(kind => random_text(edit rng, 1, kind))
-    text = random_text(edit rng, 3 + rng.below(3), among)
+    among = [parts, parts, joints].map(kind => random_text(edit rng, kind, 1))
+    text = random_text(edit rng, among, 3 + rng.below(3))
     var listed = List<Scoped>(), sources: List<List<Char>> = [text.char_list()]
     for _ in 0..1 + rng.below(3) {
       source = sources[rng.below(sources.size)]
       from = Text.from_chars(source[rng.below(source.size)..].first_items(1 + rng.below(2)))
-      to = random_text(edit rng, rng.below(4), among)
+      to = random_text(edit rng, among, rng.below(4))
       substitution = Substitution { from, to, penalty: rng.below(3) }
       listed.push(
         if rng.below(3) == 0 { :anywhere(substitution) } else { :whole_word(substitution) }
@@ -243,8 +223,11 @@ test "free pieces give the same answer as the joined text, whatever empty ones a
   seed: u64,
 ) {
   var rng = random.new(seed)
-  device = Fitter.with_scopes(alphabet, random_scopes(edit rng, random_table(edit rng)))
-  texts = List.filled_by(rng.below(5), _ => random_text(edit rng, rng.below(3)))
+  device = Fitter.with_scopes(
+    alphabet,
+    random_scopes(edit rng, random_substitutions(edit rng, symbols, most: 6)),
+  )
+  texts = List.filled_by(rng.below(5), _ => random_text(edit rng, symbols, rng.below(3)))
   pieces = texts.flat_map(text => [Piece.free(text), Piece.protected("")])
   for budget in -1..10 {
     expect outcome(() => device.fit_pieces(pieces, budget))

@@ -1,7 +1,6 @@
 // Where a substitution may apply, as README.md words it. Both models use this.
 
 import fitter { Piece, Scoped, Substitution }
-import random
 
 // What a character counts as. The start and the end of the whole text are neither.
 pub data Role { is_word: Bool = false, is_digit: Bool = false }
@@ -120,26 +119,4 @@ pub fn spelled_out(strays: [Text], to: Str, penalty: Int) -> List<Entry> {
     substitution: Substitution { from, to, penalty },
     avoids_digits: to.is_empty(),
   })
-}
-
-// Marks about one substitution in three as whole-word.
-pub fn random_scopes(edit rng: random.Rng, substitutions: [Substitution]) -> List<Scoped> {
-  substitutions.map(each => if rng.below(3) == 0 {
-    Scoped.whole_word(each)
-  } else {
-    Scoped.anywhere(each)
-  })
-}
-
-// Cuts the text into pieces, some of them empty, and protects about one in five.
-pub fn random_pieces(edit rng: random.Rng, text: Str) -> List<Piece> {
-  var pieces = List<Piece>(), rest = text.char_list()
-  while not rest.is_empty() {
-    size = min(rng.below(3), rest.size)
-    piece = Text.from_chars(rest[..size])
-    pieces.push(if rng.below(5) == 0 { :protected(piece) } else { :free(piece) })
-    rest.remove_range(0, size)
-  }
-
-  pieces
 }

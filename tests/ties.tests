@@ -2,7 +2,8 @@
 
 import fitter { Alphabet, FitError, Fitted, Fitter, Substitution }
 import random
-import ./spans { Entry, Link, Span, entries, random_pieces, random_scopes, spelled_out }
+import ./drawing { random_close_substitutions, random_pieces, random_scopes, random_text }
+import ./spans { Entry, Link, Span, entries, spelled_out }
 
 // The device takes "a", "-" and "c" in one unit, and "€" in two. Half the symbols are letters.
 const alphabet = Alphabet.new("a-c", wide: "€")
@@ -96,23 +97,11 @@ fn fits_as_it_is(text: Str, budget: Int) -> Bool {
   text.chars.all(char => allowed.has("{char}")) and text.char_count() + text.count("€") <= budget
 }
 
-fn random_text(edit rng: random.Rng, among: [Text], size: Int) -> Text {
-  var text = ""
-  for _ in 0..size { text.add(among[rng.below(among.size)]) }
-  text
-}
-
 // With so few symbols and penalties, ties are common.
 test "it picks the model's winner in tables with cycles, many of them free" (seed: u64) {
   var rng = random.new(seed)
   for _ in 0..20 {
-    var substitutions = List<Substitution>()
-    for _ in 0..4 + rng.below(7) {
-      from = random_text(edit rng, symbols[2..], if rng.below(6) == 0 { 2 } else { 1 })
-      to = random_text(edit rng, symbols, [0, 1, 1, 1, 2, 2][rng.below(6)])
-      substitutions.push(Substitution { from, to, penalty: rng.below(2) })
-    }
-
+    substitutions = random_close_substitutions(edit rng, symbols[2..], symbols, 4 + rng.below(7))
     compare_both(edit rng, substitutions, random_text(edit rng, symbols, 1 + rng.below(5)))
   }
 }
@@ -140,13 +129,7 @@ test "it picks the model's winner when there's a catch-all, with or without digi
   among = each(symbols, allowed + ["w", "٣", "’", ","])
   var rng = random.new(1)
   for _ in 0..10_000 {
-    var substitutions = List<Substitution>()
-    for _ in 0..2 + rng.below(4) {
-      from = random_text(edit rng, among[2..], if rng.below(6) == 0 { 2 } else { 1 })
-      to = random_text(edit rng, among, [0, 1, 1, 1, 2, 2][rng.below(6)])
-      substitutions.push(Substitution { from, to, penalty: rng.below(2) })
-    }
-
+    substitutions = random_close_substitutions(edit rng, among[2..], among, 2 + rng.below(4))
     listed = random_scopes(edit rng, substitutions)
     to = random_text(edit rng, allowed, [0, 1, 1, 2][rng.below(4)])
     penalty = rng.below(3)
