@@ -1,16 +1,17 @@
 // Compares the package with a model that lists every version of a text.
 
-import fitter { Alphabet, FitError, Fitted, Fitter, Obstacle, Piece, Scoped, Substitution }
+import fitter { FitError, Fitted, Obstacle, Piece, Scoped, Substitution }
 import random
 import ./drawing { random_pieces, random_scopes, random_substitutions, random_text }
-import ./spans { Entry, Link, Span, entries, spelled_out }
+import ./spans { Entry, Link, Span }
+import ./tables { Table }
 
 // The device takes "€" in two units, and the rest of these in one.
 const allowed: List<Text> = ["a", "é", "1", "'", ".", "€"]
-const alphabet = Alphabet.new(allowed.join(""), wide: "€")
 
 // What most of the tests draw from.
-const symbols: List<Text> = ["a", "é", "€", "x", "😀"]
+const writable: List<Text> = ["a", "é", "€"]
+const symbols: List<Text> = writable + ["x", "😀"]
 
 fn units(text: Str) -> Int { text.char_count() + text.count("€") }
 
@@ -88,14 +89,24 @@ fn compare(listed: [Entry], span: Span, fit: fn(Int) -> Fitted fails FitError) -
   answers.size
 }
 
+fn compare_text(table: Table, text: Str) -> Int {
+  compare(table.entries, Span.new(text), budget => table.fitter.fit(text, budget))
+}
+
+fn compare_pieces(table: Table, pieces: [Piece]) -> Int {
+  compare(table.entries, Span.of(pieces), budget => table.fitter.fit_pieces(pieces, budget))
+}
+
+// A table of up to `most` substitutions, some of them whole-word.
+fn random_table(edit rng: random.Rng, among: [Text], most: Int) -> Table {
+  Table.with_scopes(allowed, random_scopes(edit rng, random_substitutions(edit rng, among, most)))
+}
+
 test "it agrees with the model on random tables, which have cycles, overlaps and ties" {
   var rng = random.new(1), unwritable = 0, with_trades = 0
   for _ in 0..15_000 {
-    substitutions = random_substitutions(edit rng, symbols, most: 6)
-    text = random_text(edit rng, symbols, rng.below(6))
-    device = Fitter.new(alphabet, substitutions)
-    listed = substitutions.map(substitution => Entry { substitution })
-    answers = compare(listed, Span.new(text), budget => device.fit(text, budget))
+    table = Table.new(allowed, random_substitutions(edit rng, symbols, most: 6))
+    answers = compare_text(table, random_text(edit rng, symbols, rng.below(6)))
     if answers == 0 { unwritable += 1 }
     if answers >= 3 { with_trades += 1 }
   }
@@ -108,10 +119,9 @@ test "it agrees with the model on whole words and protected pieces" {
   set_time_limit(120s)
   var rng = random.new(2), unwritable = 0, with_trades = 0
   for _ in 0..15_000 {
-    listed = random_scopes(edit rng, random_substitutions(edit rng, symbols, most: 6))
-    pieces = random_pieces(edit rng, random_text(edit rng, symbols, rng.below(6)))
-    device = Fitter.with_scopes(alphabet, listed)
-    answers = compare(entries(listed), Span.of(pieces), budget => device.fit_pieces(pieces, budget))
+    table = random_table(edit rng, symbols, most: 6)
+    text = random_text(edit rng, symbols, rng.below(6))
+    answers = compare_pieces(table, random_pieces(edit rng, text))
     if answers == 0 { unwritable += 1 }
     if answers >= 3 { with_trades += 1 }
   }
@@ -124,21 +134,15 @@ test "it agrees with the model when there's a catch-all" {
   set_time_limit(120s)
   var rng = random.new(3), unwritable = 0, with_trades = 0
   for _ in 0..10_000 {
-    listed = random_scopes(edit rng, random_substitutions(edit rng, symbols, most: 4))
-    to = random_text(edit rng, symbols[..3], rng.below(3))
-    penalty = rng.below(4)
-    device = Fitter.with_scopes(alphabet, listed).with_catch_all(to, penalty)
-    all = entries(listed) + spelled_out(symbols[3..], to, penalty)
+    var table = random_table(edit rng, symbols, most: 4)
+    to = random_text(edit rng, writable, rng.below(3))
+    table.add_catch_all(symbols, to, penalty: rng.below(4))
 
     text = random_text(edit rng, symbols, rng.below(5))
-    answers = compare(all, Span.new(text), budget => device.fit(text, budget))
+    answers = compare_text(table, text)
     expect answers > 0
     if answers >= 3 { with_trades += 1 }
-
-    pieces = random_pieces(edit rng, text)
-    if compare(all, Span.of(pieces), budget => device.fit_pieces(pieces, budget)) == 0 {
-      unwritable += 1
-    }
+    if compare_pieces(table, random_pieces(edit rng, text)) == 0 { unwritable += 1 }
   }
 
   expect unwritable >= 300 and with_trades >= 300
@@ -146,22 +150,20 @@ test "it agrees with the model when there's a catch-all" {
 
 test "it agrees with the model when a catch-all meets digits" {
   set_time_limit(120s)
-  among: List<Text> = ["1", "€", "٣", "x", "😀"]
+  replacements: List<Text> = ["1", "€"]
+  strays: List<Text> = ["٣", "x", "😀"]
+  among = replacements + strays
   var rng = random.new(4), stopped_by_a_digit = 0, with_trades = 0
   for _ in 0..10_000 {
-    listed = random_scopes(edit rng, random_substitutions(edit rng, among, most: 3))
-    to = random_text(edit rng, among[..2], if rng.below(4) == 0 { 1 } else { 0 })
-    penalty = rng.below(4)
-    device = Fitter.with_scopes(alphabet, listed).with_catch_all(to, penalty)
-    all = entries(listed) + spelled_out(among[2..], to, penalty)
+    var table = random_table(edit rng, among, most: 3)
+    to = random_text(edit rng, replacements, if rng.below(4) == 0 { 1 } else { 0 })
+    table.add_catch_all(among, to, penalty: rng.below(4))
 
     text = random_text(edit rng, among, rng.below(6))
-    answers = compare(all, Span.new(text), budget => device.fit(text, budget))
+    answers = compare_text(table, text)
     if answers == 0 { stopped_by_a_digit += 1 }
     if answers >= 2 { with_trades += 1 }
-
-    pieces = random_pieces(edit rng, text)
-    _ = compare(all, Span.of(pieces), budget => device.fit_pieces(pieces, budget))
+    _ = compare_pieces(table, random_pieces(edit rng, text))
   }
 
   expect stopped_by_a_digit >= 1000 and with_trades >= 300
@@ -187,14 +189,10 @@ fn compare_on_words(edit rng: random.Rng, parts: [Text], joints: [Text]) {
       if not to.is_empty() { sources.push(to.char_list()) }
     }
 
-    var device = Fitter.with_scopes(alphabet, listed), all = entries(listed)
-    if rng.below(3) == 0 {
-      device = device.with_catch_all("", 3)
-      all += spelled_out(Set.of(among).keys().filter(each => not allowed.has(each)), "", 3)
-    }
+    var table = Table.with_scopes(allowed, listed)
+    if rng.below(3) == 0 { table.add_catch_all(among, "", penalty: 3) }
 
-    pieces = random_pieces(edit rng, text)
-    answers = compare(all, Span.of(pieces), budget => device.fit_pieces(pieces, budget))
+    answers = compare_pieces(table, random_pieces(edit rng, text))
     if answers == 0 { unwritable += 1 }
     if answers >= 2 { with_trades += 1 }
   }
@@ -223,10 +221,7 @@ test "free pieces give the same answer as the joined text, whatever empty ones a
   seed: u64,
 ) {
   var rng = random.new(seed)
-  device = Fitter.with_scopes(
-    alphabet,
-    random_scopes(edit rng, random_substitutions(edit rng, symbols, most: 6)),
-  )
+  device = random_table(edit rng, symbols, most: 6).fitter
   texts = List.filled_by(rng.below(5), _ => random_text(edit rng, symbols, rng.below(3)))
   pieces = texts.flat_map(text => [Piece.free(text), Piece.protected("")])
   for budget in -1..10 {

@@ -1,6 +1,6 @@
 // Where a substitution may apply, as README.md words it. Both models use this.
 
-import fitter { Piece, Scoped, Substitution }
+import fitter { Piece, Substitution }
 
 // What a character counts as. The start and the end of the whole text are neither.
 pub data Role { is_word: Bool = false, is_digit: Bool = false }
@@ -43,13 +43,6 @@ fn roles_in(text: Str) -> List<Role> {
   }
 
   roles
-}
-
-pub fn entries(listed: [Scoped]) -> List<Entry> {
-  listed.map(each => match each {
-    :anywhere(substitution) => Entry { substitution }
-    :whole_word(substitution) => Entry { substitution, avoids_words: true }
-  })
 }
 
 fn Entry.avoids(self, neighbour: Role) -> Bool {
@@ -109,14 +102,5 @@ pub fn Link.repeats(self, chain: [Link], listed: [Entry]) -> Bool {
       (entry.avoids(@before) or not entry.avoids(earlier.before))
         and (entry.avoids(@after) or not entry.avoids(earlier.after))
     })
-  })
-}
-
-// To the models, a catch-all is a substitution for each symbol that the device doesn't allow.
-// They're listed after all the others.
-pub fn spelled_out(strays: [Text], to: Str, penalty: Int) -> List<Entry> {
-  strays.map(from => Entry {
-    substitution: Substitution { from, to, penalty },
-    avoids_digits: to.is_empty(),
   })
 }

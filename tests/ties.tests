@@ -1,14 +1,20 @@
 // Holds `fit` to the tie rule in NOTES.md, with a model that ranks versions as that rule reads.
 
-import fitter { Alphabet, FitError, Fitted, Fitter, Substitution }
+import fitter { FitError, Fitted, Piece, Substitution }
 import random
 import ./drawing { random_close_substitutions, random_pieces, random_scopes, random_text }
-import ./spans { Entry, Link, Span, entries, spelled_out }
+import ./spans { Entry, Link, Span }
+import ./tables { Table }
 
-// The device takes "a", "-" and "c" in one unit, and "€" in two. Half the symbols are letters.
-const alphabet = Alphabet.new("a-c", wide: "€")
-const allowed: List<Text> = ["a", "-", "c", "€"]
+// The device takes "€" in two units, and the rest of these in one. No table replaces the final
+// ones.
+const final: List<Text> = ["a", "-"]
+const allowed: List<Text> = final + ["c", "€"]
+
+// Half the symbols are letters.
 const symbols: List<Text> = allowed + ["w", "#", "y", "%"]
+
+fn replaceable(among: [Text]) -> List<Text> { among.filter(symbol => not final.has(symbol)) }
 
 // `chain` is the number of substitutions in the longest chain. `choices` says what was done at each
 // place in the text, in such a way that the smaller of two lists wins a tie.
@@ -68,17 +74,15 @@ fn versions(listed: [Entry], span: Span, used: [Link] = []) -> List<Version> {
 
 // Tries the text and the table as they are, and then with some whole words and protected pieces.
 fn compare_both(edit rng: random.Rng, substitutions: [Substitution], text: Str) {
-  plain = Fitter.new(alphabet, substitutions)
-  compare(
-    substitutions.map(substitution => Entry { substitution }),
-    Span.new(text),
-    budget => plain.fit(text, budget),
-  )
+  plain = Table.new(allowed, substitutions)
+  compare(plain.entries, Span.new(text), budget => plain.fitter.fit(text, budget))
 
-  listed = random_scopes(edit rng, substitutions)
-  pieces = random_pieces(edit rng, text)
-  scoped = Fitter.with_scopes(alphabet, listed)
-  compare(entries(listed), Span.of(pieces), budget => scoped.fit_pieces(pieces, budget))
+  scoped = Table.with_scopes(allowed, random_scopes(edit rng, substitutions))
+  compare_pieces(scoped, random_pieces(edit rng, text))
+}
+
+fn compare_pieces(table: Table, pieces: [Piece]) {
+  compare(table.entries, Span.of(pieces), budget => table.fitter.fit_pieces(pieces, budget))
 }
 
 // Tries each budget that could matter.
@@ -101,7 +105,8 @@ fn fits_as_it_is(text: Str, budget: Int) -> Bool {
 test "it picks the model's winner in tables with cycles, many of them free" (seed: u64) {
   var rng = random.new(seed)
   for _ in 0..20 {
-    substitutions = random_close_substitutions(edit rng, symbols[2..], symbols, 4 + rng.below(7))
+    substitutions =
+      random_close_substitutions(edit rng, replaceable(symbols), symbols, 4 + rng.below(7))
     compare_both(edit rng, substitutions, random_text(edit rng, symbols, 1 + rng.below(5)))
   }
 }
@@ -111,7 +116,7 @@ test "it picks the model's winner where chains are long and offer trades" (seed:
   var rng = random.new(seed)
   for _ in 0..10 {
     var substitutions = List<Substitution>()
-    for level in 2..symbols.size {
+    for level in final.size..symbols.size {
       for _ in 0..1 + rng.below(3) {
         to = random_text(edit rng, symbols[max(0, level - 4)..level], 1 + rng.below(2))
         substitutions.push(Substitution { from: symbols[level], to, penalty: rng.below(3) })
@@ -119,7 +124,8 @@ test "it picks the model's winner where chains are long and offer trades" (seed:
     }
 
     rng.shuffle(edit substitutions)
-    compare_both(edit rng, substitutions, random_text(edit rng, symbols[2..], 1 + rng.below(6)))
+    text = random_text(edit rng, replaceable(symbols), 1 + rng.below(6))
+    compare_both(edit rng, substitutions, text)
   }
 }
 
@@ -129,16 +135,13 @@ test "it picks the model's winner when there's a catch-all, with or without digi
   among = each(symbols, allowed + ["w", "٣", "’", ","])
   var rng = random.new(1)
   for _ in 0..10_000 {
-    substitutions = random_close_substitutions(edit rng, among[2..], among, 2 + rng.below(4))
-    listed = random_scopes(edit rng, substitutions)
+    substitutions =
+      random_close_substitutions(edit rng, replaceable(among), among, 2 + rng.below(4))
+    var table = Table.with_scopes(allowed, random_scopes(edit rng, substitutions))
     to = random_text(edit rng, allowed, [0, 1, 1, 2][rng.below(4)])
-    penalty = rng.below(3)
-    device = Fitter.with_scopes(alphabet, listed).with_catch_all(to, penalty)
-    pieces = random_pieces(edit rng, random_text(edit rng, among, 1 + rng.below(5)))
-    compare(
-      entries(listed) + spelled_out(among[allowed.size..], to, penalty),
-      Span.of(pieces),
-      budget => device.fit_pieces(pieces, budget),
-    )
+    table.add_catch_all(among, to, penalty: rng.below(3))
+
+    text = random_text(edit rng, among, 1 + rng.below(5))
+    compare_pieces(table, random_pieces(edit rng, text))
   }
 }
