@@ -172,7 +172,7 @@ pub fn Fitter.fit(self, text: Str, budget: Int) -> Fitted fails FitError {
   claim never panics
   claim terminates
 
-  @fit_marked(text, [], budget)
+  @fit_around(text, [], budget)
 }
 
 // Like `fit`, for the text that the pieces make when they're joined. Each protected piece comes out
@@ -231,17 +231,19 @@ pub fn Fitter.fit_pieces(self, pieces: [Piece], budget: Int) -> Fitted fails Fit
   claim never panics
   claim terminates
 
-  (chars, protected) = passages.join(pieces)
+  (text, protected) = passages.join(pieces)
   prove every plan: Plan {
     if @can_write(original, plan) { keeps_pieces(@book.rules, pieces, plan) }
   } by {
     pieces_are_kept(@book.rules, pieces, original, plan)
   }
 
-  @fit_marked(Text.from_chars(chars), protected, budget)
+  @fit_around(text, protected, budget)
 }
 
-fn Fitter.fit_marked(self, text: Str, protected: [Bool], budget: Int) -> Fitted fails FitError {
+// Does the work of `fit` and `fit_pieces`: fits the text, and leaves alone each character whose
+// flag in `protected` is set. Plain text needs no flags.
+fn Fitter.fit_around(self, text: Str, protected: [Bool], budget: Int) -> Fitted fails FitError {
   spec original = Passage { chars: text.char_list(), protected }
 
   // The search might trade this for a narrower version, if a substitution has no penalty.

@@ -101,18 +101,17 @@ pub spec fn flags_of(pieces: [Piece]) -> [Bool] {
   pieces.flat_map(piece => piece.text().char_list().map(_ => piece is :protected(_)))
 }
 
-// Returns the characters of all the pieces, and whether each is protected.
-pub fn join(pieces: [Piece]) -> (List<Char>, List<Bool>) {
-  claim result.0 == chars_of(pieces) and result.1 == flags_of(pieces)
+// Returns the text of all the pieces, and whether each of its characters is protected.
+pub fn join(pieces: [Piece]) -> (Text, List<Bool>) {
+  claim result.0.char_list() == chars_of(pieces) and result.1 == flags_of(pieces)
   claim never panics
   claim terminates
 
-  var chars = List<Char>(), protected = List<Bool>()
+  var text = "", protected = List<Bool>()
   for piece in pieces {
-    added = piece.text().char_list()
-    chars.extend(added)
-    protected.grow_by(added.size, piece is :protected(_))
+    text.add(piece.text())
+    protected.grow_by(piece.text().char_count(), piece is :protected(_))
   }
 
-  (chars, protected)
+  (text, protected)
 }
