@@ -126,49 +126,8 @@ pub fn Fitter.with_catch_all(take self, to: Str, penalty: Int) -> Fitter fails I
 pub fn Fitter.fit(self, text: Str, budget: Int) -> Fitted fails FitError {
   spec original = Passage { chars: text.char_list() }
 
-  // The output uses only allowed characters, and never exceeds the budget.
-  claim if succeeds {
-    @alphabet.measure(result.text) == result.width and result.width <= budget
-  }
-
-  // It comes from the text by listed substitutions, and its penalty is the sum of theirs.
-  // No step of that uses a whole-word substitution next to a word character, the catch-all on a
-  // character that's allowed, or an empty catch-all next to a digit.
-  claim if succeeds {
-    any plan: Plan {
-      @can_write(original, plan)
-        and keeps_words_whole(@book.rules, false, original.chars, false, plan)
-        and catches_only_strays(@alphabet, @book.rules, original.chars, plan)
-        and keeps_clear_of_digits(@book.rules, none, original.chars, none, plan)
-        and result.text.char_list() == plan.output(@book.rules, original.chars, 0)
-        and result.penalty == plan.penalty(@book.rules)
-    }
-  }
-
-  // No other choice fits with a lower total penalty.
-  claim if succeeds { @costs_at_least(original, budget, result.penalty) }
-
-  // Text that's already allowed and within the budget comes back unchanged. Of any other, no
-  // version with so low a penalty is narrower.
-  claim if @alphabet.measure(text) is some(width) and width <= budget {
-    succeeds and result.text == text and result.penalty == 0
-  } else if succeeds {
-    @is_narrowest(original, result.penalty, result.width)
-  }
-
-  // Each failure tells the truth.
-  claim if fails :too_long(smallest) { smallest > budget and @needs_exactly(original, smallest) }
-  claim if fails :unwritable(found) { @is_unwritable(original) and @is_stopped_by(original, found) }
-  claim if fails :overflow {
-    not @is_unwritable(original)
-      and (@needs_at_least(original, too_large)
-        or (not @needs_at_least(original, budget + 1)
-          and @costs_at_least(original, budget, too_large)))
-  }
-
-  // With a catch-all, a character stops the text only if deleting it might change a number.
-  claim if fails :unwritable(found) and @book.has_catch_all { @is_stray_by_digit(original, found) }
-
+  claim if succeeds { @is_best_fit(original, budget, result) }
+  claim if fails problem { @is_true_refusal(original, budget, problem) }
   claim never panics
   claim terminates
 
@@ -180,52 +139,14 @@ pub fn Fitter.fit(self, text: Str, budget: Int) -> Fitted fails FitError {
 pub fn Fitter.fit_pieces(self, pieces: [Piece], budget: Int) -> Fitted fails FitError {
   spec original = Passage { chars: chars_of(pieces), protected: flags_of(pieces) }
 
-  // The output uses only allowed characters, and never exceeds the budget.
-  claim if succeeds {
-    @alphabet.measure(result.text) == result.width and result.width <= budget
-  }
+  claim if succeeds { @is_best_fit(original, budget, result) }
+  claim if fails problem { @is_true_refusal(original, budget, problem) }
 
-  // It comes from the text by listed substitutions, and its penalty is the sum of theirs.
-  // No step of that uses a whole-word substitution next to a word character, the catch-all on a
-  // character that's allowed, or an empty catch-all next to a digit. Each protected piece comes out
-  // as it was given, in its place.
+  // Each protected piece comes out as it was given, in its place.
   claim if succeeds {
     any plan: Plan {
-      @can_write(original, plan)
-        and keeps_words_whole(@book.rules, false, original.chars, false, plan)
-        and catches_only_strays(@alphabet, @book.rules, original.chars, plan)
-        and keeps_clear_of_digits(@book.rules, none, original.chars, none, plan)
-        and keeps_pieces(@book.rules, pieces, plan)
-        and result.text.char_list() == plan.output(@book.rules, original.chars, 0)
-        and result.penalty == plan.penalty(@book.rules)
+      @gives(original, plan, result) and keeps_pieces(@book.rules, pieces, plan)
     }
-  }
-
-  // No other choice fits with a lower total penalty.
-  claim if succeeds { @costs_at_least(original, budget, result.penalty) }
-
-  // Text that's already allowed and within the budget comes back unchanged. Of any other, no
-  // version with so low a penalty is narrower.
-  claim if @alphabet.allows(original.chars) and @alphabet.width(original.chars) <= budget {
-    succeeds and result.text.char_list() == original.chars and result.penalty == 0
-  } else if succeeds {
-    @is_narrowest(original, result.penalty, result.width)
-  }
-
-  // Each failure tells the truth.
-  claim if fails :too_long(smallest) { smallest > budget and @needs_exactly(original, smallest) }
-  claim if fails :unwritable(found) { @is_unwritable(original) and @is_stopped_by(original, found) }
-  claim if fails :overflow {
-    not @is_unwritable(original)
-      and (@needs_at_least(original, too_large)
-        or (not @needs_at_least(original, budget + 1)
-          and @costs_at_least(original, budget, too_large)))
-  }
-
-  // With a catch-all, a character that isn't allowed stops the text only if it's protected, or if
-  // deleting it might change a number.
-  claim if fails :unwritable(found) and @book.has_catch_all {
-    @is_protected_stray(original, found) or @is_stray_by_digit(original, found)
   }
 
   claim never panics
@@ -283,10 +204,7 @@ fn Fitter.choose(self, text: Passage, budget: Int) -> Candidate fails FitError {
   }
 
   claim if fails :unwritable(found) { @is_unwritable(text) and @is_stopped_by(text, found) }
-  claim if fails :unwritable(found) and @book.has_catch_all {
-    @is_protected_stray(text, found) or @is_stray_by_digit(text, found)
-  }
-
+  claim if fails :unwritable(found) { @is_beyond_catch_all(text, found) }
   claim if fails :overflow {
     not @is_unwritable(text) and @needs_at_least(text, too_large)
   }
@@ -312,7 +230,55 @@ fn least_damaged(frontier: [Candidate]) -> read Candidate? {
   frontier.min_by(each => (each.cost.penalty, each.cost.width))
 }
 
-// The claims above are written in these terms. A Plan is any choice of substitutions.
+// What `fit` and `fit_pieces` promise of an answer.
+spec fn Fitter.is_best_fit(self, text: Passage, budget: Int, fitted: Fitted) -> Bool {
+  // It uses only allowed characters, and never exceeds the budget.
+  is_within_budget = @alphabet.measure(fitted.text) == fitted.width and fitted.width <= budget
+
+  // It comes from the text by listed substitutions, and its penalty is the sum of theirs.
+  is_a_version = any plan: Plan { @gives(text, plan, fitted) }
+
+  // No other choice fits with a lower total penalty.
+  is_least_damaged = @costs_at_least(text, budget, fitted.penalty)
+
+  // Text that's already allowed and within the budget comes back unchanged. Of any other, no
+  // version with so low a penalty is narrower.
+  is_unchanged_or_narrowest = if @fits_as_it_is(text, budget) {
+    fitted.text.char_list() == text.chars and fitted.penalty == 0
+  } else {
+    @is_narrowest(text, fitted.penalty, fitted.width)
+  }
+
+  is_within_budget and is_a_version and is_least_damaged and is_unchanged_or_narrowest
+}
+
+// What they promise of a failure: it tells the truth, and the text didn't fit as it was.
+spec fn Fitter.is_true_refusal(self, text: Passage, budget: Int, problem: FitError) -> Bool {
+  not @fits_as_it_is(text, budget) and match problem {
+    :too_long(smallest) => smallest > budget and @needs_exactly(text, smallest)
+    :unwritable(found) =>
+      @is_unwritable(text) and @is_stopped_by(text, found) and @is_beyond_catch_all(text, found)
+    :overflow => not @is_unwritable(text) and @is_too_large_to_count(text, budget)
+  }
+}
+
+// The promises are written in these terms. A Plan is any choice of substitutions.
+
+// Whether the plan turns the text into this answer. No step of it may use a whole-word substitution
+// next to a word character, the catch-all on a character that's allowed, or an empty catch-all next
+// to a digit.
+spec fn Fitter.gives(self, text: Passage, plan: Plan, fitted: Fitted) -> Bool {
+  @can_write(text, plan)
+    and keeps_words_whole(@book.rules, false, text.chars, false, plan)
+    and catches_only_strays(@alphabet, @book.rules, text.chars, plan)
+    and keeps_clear_of_digits(@book.rules, none, text.chars, none, plan)
+    and fitted.text.char_list() == plan.output(@book.rules, text.chars, 0)
+    and fitted.penalty == plan.penalty(@book.rules)
+}
+
+spec fn Fitter.fits_as_it_is(self, text: Passage, budget: Int) -> Bool {
+  @alphabet.allows(text.chars) and @alphabet.width(text.chars) <= budget
+}
 
 spec fn Fitter.can_write(self, text: Passage, plan: Plan) -> Bool {
   plan.writes(@alphabet, @book.rules, text, 0)
@@ -334,17 +300,21 @@ spec fn Fitter.is_stopped_by(self, text: Passage, found: Obstacle) -> Bool {
     and every end in found.position + 1..=text.chars.size { @is_unwritable(text.up_to(end)) }
 }
 
-spec fn Fitter.is_protected_stray(self, text: Passage, found: Obstacle) -> Bool {
-  text.protected.get(found.position) == true and @alphabet.width_of(found.char) is none
+// With a catch-all, a character stops the text only if it isn't allowed, and either it's protected
+// or deleting it might change a number.
+spec fn Fitter.is_beyond_catch_all(self, text: Passage, found: Obstacle) -> Bool {
+  if not @book.has_catch_all { return true }
+  is_protected = text.protected.get(found.position) == true
+  is_empty = @book.rules.last() is some(rule) and rule.to.is_empty()
+  is_by_digit =
+    is_digit(text.chars.get(found.position - 1)) or is_digit(text.chars.get(found.position + 1))
+  @alphabet.width_of(found.char) is none and (is_protected or (is_empty and is_by_digit))
 }
 
-// Whether the catch-all is empty, and this character isn't allowed and is next to a digit.
-spec fn Fitter.is_stray_by_digit(self, text: Passage, found: Obstacle) -> Bool {
-  @book.rules.last() is some(rule)
-    and rule.to.is_empty()
-    and @alphabet.width_of(found.char) is none
-    and (is_digit(text.chars.get(found.position - 1))
-      or is_digit(text.chars.get(found.position + 1)))
+// Whether every version is too wide to count, or else some fit, but all have too much penalty.
+spec fn Fitter.is_too_large_to_count(self, text: Passage, budget: Int) -> Bool {
+  @needs_at_least(text, too_large)
+    or (not @needs_at_least(text, budget + 1) and @costs_at_least(text, budget, too_large))
 }
 
 spec fn Fitter.needs_at_least(self, text: Passage, units: Int) -> Bool {
