@@ -11,7 +11,7 @@ import ./src/promises {
   catches_only_strays, is_digit, keeps_clear_of_digits, keeps_pieces, keeps_words_whole,
   permitted_exactly, pieces_are_kept, strays_are_all_it_catches,
 }
-import ./src/rules { Rulebook }
+import ./src/rules { Rule, Rulebook, is_bad }
 import ./src/search { catch_all_gets_past, obstacle, search }
 
 pub type Alphabet = alphabets.Alphabet
@@ -56,7 +56,7 @@ FitError is Shown {
 
 pub fn Fitter.new(take alphabet: Alphabet, substitutions: [Substitution]) -> Fitter
     fails InvalidSubstitution {
-  claim fails == substitutions.any(each => each.from.is_empty() or each.penalty < 0)
+  claim fails == substitutions.any(each => is_bad(each))
   claim if fails problem { problem.is_first_in(substitutions) }
   claim if succeeds { identical(result.alphabet, old alphabet) }
   claim if succeeds {
@@ -71,7 +71,8 @@ pub fn Fitter.new(take alphabet: Alphabet, substitutions: [Substitution]) -> Fit
   claim never panics
   claim terminates
 
-  Fitter { alphabet, book: Rulebook.new(substitutions) }
+  checked = List.filled_by(substitutions.size, index => Rule.new(index, substitutions[index]))
+  Fitter { alphabet, book: Rulebook.new(checked) }
 }
 
 // Like `Fitter.new`, for a list in which some substitutions apply only to whole words.
@@ -79,7 +80,7 @@ pub fn Fitter.with_scopes(take alphabet: Alphabet, listed: [Scoped]) -> Fitter
     fails InvalidSubstitution {
   spec given = listed.map(each => each.substitution())
 
-  claim fails == given.any(each => each.from.is_empty() or each.penalty < 0)
+  claim fails == given.any(each => is_bad(each))
   claim if fails problem { problem.is_first_in(given) }
   claim if succeeds { identical(result.alphabet, old alphabet) }
   claim if succeeds {
@@ -91,9 +92,12 @@ pub fn Fitter.with_scopes(take alphabet: Alphabet, listed: [Scoped]) -> Fitter
   claim never panics
   claim terminates
 
-  substitutions = listed.map(each => each.substitution())
-  whole_words = listed.map(each => each is :whole_word(_))
-  Fitter { alphabet, book: Rulebook.new(substitutions, whole_words) }
+  checked = List.filled_by(listed.size, index => match listed[index] {
+    :anywhere(substitution) => Rule.new(index, substitution)
+    :whole_word(substitution) => Rule.new(index, substitution, is_whole_word: true)
+  })
+
+  Fitter { alphabet, book: Rulebook.new(checked) }
 }
 
 // Returns the fitter with a catch-all, in place of any that it had. That's one more substitution,

@@ -148,6 +148,21 @@ test "a failure says what to do about it" {
   expect "{FitError.overflow}" == "the text's penalty or width is too large to count"
 }
 
+test "a substitution has to replace something" {
+  expect device([("a", "", 1), ("", "", 1)]) fails :empty_from(1)
+  expect "{InvalidSubstitution.empty_from(1)}" == "substitution 1 has nothing to replace"
+}
+
+test "a penalty can be zero, but not negative" {
+  expect device([("a", "", 0), ("b", "", -1)]) fails :negative_penalty(1)
+  expect "{InvalidSubstitution.negative_penalty(1)}" == "substitution 1 has a negative penalty"
+}
+
+test "the first bad substitution is the one that's reported" {
+  expect device([("a", "", -1), ("", "", 1)]) fails :negative_penalty(0)
+  expect device([("", "", -1), ("", "", 1)]) fails :empty_from(0)
+}
+
 test "a bad substitution is named by its place in the list, whatever its scope" {
   expect scoped([anywhere("a", "", 1), word("", "a", 1)]) fails :empty_from(1)
   expect scoped([word("a", "", 1), anywhere("a", "", -1)]) fails :negative_penalty(1)

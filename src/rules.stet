@@ -29,10 +29,13 @@ InvalidSubstitution is Shown {
   }
 }
 
+pub spec fn is_bad(substitution: Substitution) -> Bool {
+  substitution.from.is_empty() or substitution.penalty < 0
+}
+
 // Whether this names the first bad substitution, and its fault. An empty `from` is reported first.
 pub spec fn InvalidSubstitution.is_first_in(self, substitutions: [Substitution]) -> Bool {
-  index =
-    substitutions.find_where(each => each.from.is_empty() or each.penalty < 0) else return false
+  index = substitutions.find_where(each => is_bad(each)) else return false
   match self {
     :empty_from(named) => named == index and substitutions[index].from.is_empty()
     :negative_penalty(named) => named == index and not substitutions[index].from.is_empty()
@@ -81,6 +84,20 @@ pub fn Pattern.size(self) -> Size {
 // A substitution or a catch-all that has been checked, and split into characters.
 pub data Rule { from: Pattern, to: List<Char>, penalty: Amount, is_whole_word: Bool = false }
   where from.size() > 0
+
+// Checks the substitution that's at this index in the user's list.
+pub fn Rule.new(index: Size, substitution: Substitution, is_whole_word: Bool = false) -> Rule
+    fails InvalidSubstitution {
+  from = substitution.from.char_list()
+
+  // This would match everywhere, and could only add text.
+  if from.is_empty() { fail :empty_from(index) }
+
+  // A cycle with a negative penalty would have no least damaged version.
+  penalty = Amount.of(substitution.penalty) else fail :negative_penalty(index)
+
+  Rule { from: :exactly(from), to: substitution.to.char_list(), penalty, is_whole_word }
+}
 
 fn Rule.is_empty_catch_all(self) -> Bool { @from is :stray(_) and @to.is_empty() }
 
@@ -224,42 +241,14 @@ pub spec fn is_listed_as_user(users: Map<Use, List<Use>>, rules: [Rule], user: U
   }
 }
 
-// `whole_words` has a flag for each substitution. Those past its end apply anywhere.
-pub fn Rulebook.new(substitutions: [Substitution], whole_words: [Bool] = []) -> Rulebook
-    fails InvalidSubstitution {
-  claim fails == substitutions.any(each => each.from.is_empty() or each.penalty < 0)
-  claim if fails problem { problem.is_first_in(substitutions) }
-  claim if succeeds {
-    result.rules.size == substitutions.size
-      and every index, rule in result.rules { rule.is_for(substitutions[index]) }
-  }
+pub fn Rulebook.new(take rules: List<Rule>) -> Rulebook {
+  proved require every rule in rules { rule.from is :exactly(_) }
+  claim identical(result.rules, old rules)
 
-  claim if succeeds {
-    every index, rule in result.rules { rule.is_whole_word == (whole_words.get(index) == true) }
-  }
-
-  var rules = List<Rule>(), by_first_char = Map<Char, List<Size>>(), longest_step: Size = 1
-  for index, substitution in substitutions {
-    invariant rules.size == index and every i, rule in rules { rule.is_for(substitutions[i]) }
-    invariant every i, rule in rules { rule.is_whole_word == (whole_words.get(i) == true) }
-
-    from = substitution.from.char_list()
-
-    // This would match everywhere, and could only add text.
-    if from.is_empty() { fail :empty_from(index) }
-
-    // A cycle with a negative penalty would have no least damaged version.
-    penalty = Amount.of(substitution.penalty) else fail :negative_penalty(index)
-
-    longest_step = max(longest_step, from.size)
-    by_first_char.get_or_insert(from[0], []).push(index)
-    is_whole_word = whole_words.get(index) == true
-    rules.push(Rule {
-      from: :exactly(from),
-      to: substitution.to.char_list(),
-      penalty,
-      is_whole_word,
-    })
+  var by_first_char = Map<Char, List<Size>>(), longest_step: Size = 1
+  for index, rule in rules {
+    longest_step = max(longest_step, rule.from.size())
+    if rule.from is :exactly(chars) { by_first_char.get_or_insert(chars[0], []).push(index) }
   }
 
   minded = Minded { words: rules.any(rule => rule.is_whole_word), digits: false }

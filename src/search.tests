@@ -4,7 +4,8 @@ import ./rules { Substitution }
 // Returns each version in the frontier, with its width and its penalty.
 fn versions(goal: Goal, text: Str, rows: [(Str, Str, Int)]) -> List<(Text, Int, Int)> {
   alphabet = Alphabet.new("abEUR", wide: "€")
-  book = Rulebook.new(rows.map(((from, to, penalty)) => Substitution { from, to, penalty }))
+  listed = rows.map(((from, to, penalty)) => Substitution { from, to, penalty })
+  book = Rulebook.new(List.filled_by(listed.size, index => Rule.new(index, listed[index])))
   chars = text.char_list()
   search(alphabet, book, goal, Passage { chars }).map(found => {
     written = Text.from_chars(plans.apply(book.rules, chars, found.plan))
