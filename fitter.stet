@@ -9,7 +9,7 @@ import ./src/passages { Passage, chars_of, flags_of }
 import ./src/plans { Plan }
 import ./src/promises {
   catches_only_strays, is_digit, keeps_clear_of_digits, keeps_pieces, keeps_words_whole,
-  permitted_exactly, pieces_are_kept, strays_are_all_it_catches,
+  permitted_exactly, pieces_are_kept,
 }
 import ./src/rules { Rule, Rulebook, is_bad }
 import ./src/search { catch_all_gets_past, obstacle, search }
@@ -23,9 +23,7 @@ pub type InvalidCatchAll = rules.InvalidCatchAll
 
 // A device's alphabet and substitutions. Make it once, and use it for any number of texts.
 pub type Fitter { alphabet: Alphabet, book: Rulebook }
-  claim if @book.has_catch_all {
-    @book.rules.last() is some(rule) and rule.is_catch_all_for(@alphabet)
-  }
+  claim if @book.catch_all() is some(index) { @alphabet.allows(@book.rules[index].to) }
 
 // A version of a text, the units that it takes, and the total penalty of its substitutions.
 pub data Fitted { text: Text, width: Int, penalty: Int }
@@ -112,16 +110,15 @@ pub fn Fitter.with_catch_all(take self, to: Str, penalty: Int) -> Fitter fails I
   }
 
   claim if succeeds {
-    result.book.has_catch_all
-      and result.book.rules.last() is some(rule)
-      and rule.to == to.char_list()
-      and rule.penalty == penalty
+    result.book.catch_all() is some(index)
+      and result.book.rules[index].to == to.char_list()
+      and result.book.rules[index].penalty == penalty
   }
 
   claim never panics
   claim terminates
 
-  @book.set_catch_all(@alphabet, to, penalty)
+  @book.set_catch_all(Rule.catch_all(@alphabet, to, penalty))
   self
 }
 
@@ -160,7 +157,7 @@ pub fn Fitter.fit_pieces(self, pieces: [Piece], budget: Int) -> Fitted fails Fit
   prove every plan: Plan {
     if @can_write(original, plan) { keeps_pieces(@book.rules, pieces, plan) }
   } by {
-    pieces_are_kept(@book.rules, pieces, original, plan)
+    pieces_are_kept(@alphabet, @book.rules, pieces, original, plan)
   }
 
   @fit_around(text, protected, budget)
@@ -182,8 +179,7 @@ fn Fitter.fit_around(self, text: Str, protected: [Bool], budget: Int) -> Fitted 
   best = @choose(Passage { chars, protected }, min(budget, too_large - 1))
   if best.cost.penalty == too_large { fail :overflow }
 
-  proof permitted_exactly(@book.rules, none, false, original, none, false, best.plan)
-  proof strays_are_all_it_catches(@alphabet, @book.rules, chars, 0, best.plan)
+  proof permitted_exactly(@alphabet, @book.rules, none, false, original, none, false, best.plan)
   output = Text.from_chars(plans.apply(@book.rules, chars, best.plan))
   Fitted { text: output, width: best.cost.width, penalty: best.cost.penalty }
 }
@@ -215,7 +211,10 @@ fn Fitter.choose(self, text: Passage, budget: Int) -> Candidate fails FitError {
 
   cheapest = least_damaged(search(@alphabet, @book, :cheapest, text)) else {
     position = obstacle(@alphabet, @book, text)
-    proof catch_all_gets_past(@alphabet, @book.rules, text, position)
+    proof if @book.catch_all() is some(index) {
+      catch_all_gets_past(@alphabet, @book.rules, index, text, position)
+    }
+
     fail :unwritable(Obstacle { char: text.chars[position], position })
   }
 
@@ -307,9 +306,9 @@ spec fn Fitter.is_stopped_by(self, text: Passage, found: Obstacle) -> Bool {
 // With a catch-all, a character stops the text only if it isn't allowed, and either it's protected
 // or deleting it might change a number.
 spec fn Fitter.is_beyond_catch_all(self, text: Passage, found: Obstacle) -> Bool {
-  if not @book.has_catch_all { return true }
+  index = @book.catch_all() else return true
   is_protected = text.protected.get(found.position) == true
-  is_empty = @book.rules.last() is some(rule) and rule.to.is_empty()
+  is_empty = @book.rules[index].to.is_empty()
   is_by_digit =
     is_digit(text.chars.get(found.position - 1)) or is_digit(text.chars.get(found.position + 1))
   @alphabet.width_of(found.char) is none and (is_protected or (is_empty and is_by_digit))

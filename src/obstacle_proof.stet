@@ -20,7 +20,7 @@ proof fn settled_knows_writable(
   reachable: [Use],
   use: Use,
 ) {
-  require is_closed(reachable, rules), reachable.has(use)
+  require is_closed(alphabet, reachable, rules), reachable.has(use)
   require are_sound(alphabet, rules, :narrowest, expansions)
   require every each in reachable { is_settled(alphabet, rules, :narrowest, expansions, each) }
   claim knows_writable(alphabet, rules, expansions, use)
@@ -50,7 +50,7 @@ spec fn has_followed(
   at: Int,
   index: Size,
 ) -> Bool {
-  if applies(rules, index, text, at)
+  if applies(alphabet, rules, index, text, at)
       and is_writable(alphabet, rules, use_at(rules, index, text, at).replacement(rules)) {
     is_reached.get(at + rules[index].from.size()) == true
   } else {
@@ -168,7 +168,7 @@ proof fn extending_by_rule(
   at: Size,
   index: Size,
 ) {
-  require applies(rules, index, text, at), is_writable(alphabet, rules, text.up_to(at))
+  require applies(alphabet, rules, index, text, at), is_writable(alphabet, rules, text.up_to(at))
   require is_writable(alphabet, rules, use_at(rules, index, text, at).replacement(rules))
   claim is_writable(alphabet, rules, text.up_to(at + rules[index].from.size()))
 
@@ -185,28 +185,26 @@ proof fn extending_by_rule(
 
 // With a catch-all, a plan can get past any character that's allowed or free, unless the catch-all
 // is empty and the character is next to a digit.
-pub proof fn catch_all_gets_past(alphabet: Alphabet, rules: [Rule], text: Passage, at: Size) {
+pub proof fn catch_all_gets_past(
+  alphabet: Alphabet,
+  rules: [Rule],
+  index: Size,
+  text: Passage,
+  at: Size,
+) {
+  require index < rules.size, rules[index].is_catch_all(), alphabet.allows(rules[index].to)
   require at < text.chars.size, is_writable(alphabet, rules, text.up_to(at))
-  claim if rules.last() is some(rule)
-      and rule.is_catch_all_for(alphabet)
-      and (alphabet.width_of(text.chars[at]) is not none
-        or (text.protected.get(at) != true
-          and not (rule.to.is_empty() and text.edges_of(at, at + 1).touch_a_digit()))) {
+  claim if alphabet.width_of(text.chars[at]) is not none
+      or (text.protected.get(at) != true
+        and not (rules[index].to.is_empty() and text.edges_of(at, at + 1).touch_a_digit())) {
     is_writable(alphabet, rules, text.up_to(at + 1))
   }
 
   if alphabet.width_of(text.chars[at]) is not none {
     extending_by_char(alphabet, rules, text, at)
-  } else if rules.last() is some(rule)
-      and rule.is_catch_all_for(alphabet)
-      and applies(rules, rules.size - 1, text, at) {
-    last = rules.size - 1
-    prove Plan.unchanged.writes(
-      alphabet,
-      rules,
-      use_at(rules, last, text, at).replacement(rules),
-      0,
-    )
-    extending_by_rule(alphabet, rules, text, at, last)
+  } else if applies(alphabet, rules, index, text, at) {
+    replacement = use_at(rules, index, text, at).replacement(rules)
+    prove Plan.unchanged.writes(alphabet, rules, replacement, 0)
+    extending_by_rule(alphabet, rules, text, at, index)
   }
 }

@@ -99,7 +99,7 @@ proof fn finds_a_part(
   start: Int,
   plan: Plan,
 ) {
-  require is_closed(reachable, rules), has_matches(reachable, rules, text)
+  require is_closed(alphabet, reachable, rules), has_matches(alphabet, reachable, rules, text)
   require has_advanced(alphabet, rules, goal, earlier, reachable, passes)
   require is_one_pass_on(alphabet, rules, goal, earlier, later, reachable)
   require plan.writes(alphabet, rules, text, start)
@@ -147,7 +147,7 @@ proof fn a_pass_advances(
   reachable: [Use],
   passes: Int,
 ) {
-  require is_closed(reachable, rules)
+  require is_closed(alphabet, reachable, rules)
   require has_advanced(alphabet, rules, goal, earlier, reachable, passes)
   require is_one_pass_on(alphabet, rules, goal, earlier, later, reachable)
   claim has_advanced(alphabet, rules, goal, later, reachable, passes + 1)

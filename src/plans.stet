@@ -40,11 +40,11 @@ pub spec fn Plan.is_valid(self, rules: [Rule], text: [Char], start: Int) -> Bool
 }
 
 // Whether each change is made where its rule may be used.
-pub spec fn Plan.is_permitted(self, rules: [Rule], text: Passage) -> Bool {
+pub spec fn Plan.is_permitted(self, alphabet: Alphabet, rules: [Rule], text: Passage) -> Bool {
   :changed(change) = self else return true
-  applies(rules, change.rule, text, change.at)
-    and change.inner.is_permitted(rules, change.use_in(rules, text).replacement(rules))
-    and change.rest.is_permitted(rules, text)
+  applies(alphabet, rules, change.rule, text, change.at)
+    and change.inner.is_permitted(alphabet, rules, change.use_in(rules, text).replacement(rules))
+    and change.rest.is_permitted(alphabet, rules, text)
 }
 
 // What a valid plan makes of the text from `start` on.
@@ -76,7 +76,7 @@ pub spec fn Plan.writes(
   start: Int,
 ) -> Bool {
   @is_valid(rules, text.chars, start)
-    and @is_permitted(rules, text)
+    and @is_permitted(alphabet, rules, text)
     and alphabet.allows(@output(rules, text.chars, start))
 }
 

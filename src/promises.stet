@@ -61,9 +61,25 @@ pub spec fn keeps_clear_of_digits(
   rule = rules[change.rule]
   left = text.get(change.at - 1) else before
   right = text.get(change.at + rule.from.size()) else after
-  not (rule.from is :stray(_) and rule.to.size == 0 and (is_digit(left) or is_digit(right)))
+  not (rule.from is :any_char and rule.to.size == 0 and (is_digit(left) or is_digit(right)))
     and keeps_clear_of_digits(rules, left, rule.to, right, change.inner)
     and keeps_clear_of_digits(rules, before, text, after, change.rest)
+}
+
+// Whether the catch-all only ever replaces one character, which the alphabet doesn't allow, at any
+// step of a chain.
+pub spec fn catches_only_strays(
+  alphabet: Alphabet,
+  rules: [Rule],
+  text: [Char],
+  plan: Plan,
+) -> Bool {
+  :changed(change) = plan else return true
+  rule = rules.get(change.rule) else return false
+  char = text.get(change.at) else return false
+  (rule.from is :exactly(_) or (rule.from.size() == 1 and alphabet.width_of(char) is none))
+    and catches_only_strays(alphabet, rules, rule.to, change.inner)
+    and catches_only_strays(alphabet, rules, text, change.rest)
 }
 
 // Whether no match in the text includes a protected character.
@@ -76,8 +92,9 @@ spec fn spares(rules: [Rule], protected: [Bool], plan: Plan) -> Bool {
     and spares(rules, protected, change.rest)
 }
 
-// A plan is permitted exactly if it follows those three rules, so the search leaves out no other.
+// A plan is permitted exactly if it follows those four rules, so the search leaves out no other.
 pub proof fn permitted_exactly(
+  alphabet: Alphabet,
   rules: [Rule],
   before: Char?,
   word_before: Bool,
@@ -96,9 +113,10 @@ pub proof fn permitted_exactly(
       and (text.edges.after == :digit) == is_digit(after)
   }
 
-  claim plan.is_permitted(rules, text)
+  claim plan.is_permitted(alphabet, rules, text)
     == (keeps_words_whole(rules, word_before, text.chars, word_after, plan)
       and keeps_clear_of_digits(rules, before, text.chars, after, plan)
+      and catches_only_strays(alphabet, rules, text.chars, plan)
       and spares(rules, text.protected, plan))
 
   if plan is :changed(change) and matches(rules, change.rule, text.chars, change.at) {
@@ -108,8 +126,10 @@ pub proof fn permitted_exactly(
     word_left = is_word(text.chars, change.at - 1, word_before)
     word_right = is_word(text.chars, end, word_after)
     replacement = change.use_in(rules, text).replacement(rules)
-    permitted_exactly(rules, left, word_left, replacement, right, word_right, change.inner)
-    permitted_exactly(rules, before, word_before, text, after, word_after, change.rest)
+    permitted_exactly(
+      alphabet, rules, left, word_left, replacement, right, word_right, change.inner,
+    )
+    permitted_exactly(alphabet, rules, before, word_before, text, after, word_after, change.rest)
     nothing_to_spare(rules, left, replacement.chars, right, change.inner)
   }
 }
@@ -204,49 +224,20 @@ proof fn keeping_a_piece(rules: [Rule], pieces: [Piece], index: Int, plan: Plan)
 proof fn a_flag_each(pieces: [Piece]) { claim flags_of(pieces).size == chars_of(pieces).size }
 
 // A plan that's permitted for the joined pieces keeps the protected ones.
-pub proof fn pieces_are_kept(rules: [Rule], pieces: [Piece], text: Passage, plan: Plan) {
-  require text.chars == chars_of(pieces), text.protected == flags_of(pieces), text.edges == Edges {}
-  require text.following is none
-  require plan.is_valid(rules, text.chars, 0), plan.is_permitted(rules, text)
-  claim keeps_pieces(rules, pieces, plan)
-
-  permitted_exactly(rules, none, false, text, none, false, plan)
-  prove every index in 0..pieces.size { keeps_piece(rules, pieces, index, plan) } by {
-    keeping_a_piece(rules, pieces, index, plan)
-  }
-}
-
-// Whether the catch-all only ever replaces one character, which the alphabet doesn't allow, at any
-// step of a chain.
-pub spec fn catches_only_strays(
+pub proof fn pieces_are_kept(
   alphabet: Alphabet,
   rules: [Rule],
-  text: [Char],
-  plan: Plan,
-) -> Bool {
-  :changed(change) = plan else return true
-  rule = rules.get(change.rule) else return false
-  char = text.get(change.at) else return false
-  (rule.from is :exactly(_) or (rule.from.size() == 1 and alphabet.width_of(char) is none))
-    and catches_only_strays(alphabet, rules, rule.to, change.inner)
-    and catches_only_strays(alphabet, rules, text, change.rest)
-}
-
-// Every valid plan does, since the catch-all tests characters against that same alphabet.
-pub proof fn strays_are_all_it_catches(
-  alphabet: Alphabet,
-  rules: [Rule],
-  text: [Char],
-  start: Int,
+  pieces: [Piece],
+  text: Passage,
   plan: Plan,
 ) {
-  require every rule in rules { rule.from is :exactly(_) or rule.is_catch_all_for(alphabet) }
-  require plan.is_valid(rules, text, start)
-  claim catches_only_strays(alphabet, rules, text, plan)
+  require text.chars == chars_of(pieces), text.protected == flags_of(pieces), text.edges == Edges {}
+  require text.following is none
+  require plan.is_valid(rules, text.chars, 0), plan.is_permitted(alphabet, rules, text)
+  claim keeps_pieces(rules, pieces, plan)
 
-  if plan is :changed(change) {
-    rule = rules[change.rule]
-    strays_are_all_it_catches(alphabet, rules, rule.to, 0, change.inner)
-    strays_are_all_it_catches(alphabet, rules, text, change.at + rule.from.size(), change.rest)
+  permitted_exactly(alphabet, rules, none, false, text, none, false, plan)
+  prove every index in 0..pieces.size { keeps_piece(rules, pieces, index, plan) } by {
+    keeping_a_piece(rules, pieces, index, plan)
   }
 }

@@ -70,20 +70,21 @@ pub spec fn InvalidCatchAll.describes(self, alphabet: Alphabet, to: [Char], pena
 
 pub type Amount = Int where it >= 0
 
-// What a rule replaces: these characters, or for a catch-all, any one that the alphabet lacks.
-pub type Pattern = exactly(List<Char>) | stray(Alphabet)
+// What a rule replaces: these characters, or for the catch-all, any one. `applies` then keeps
+// the catch-all to those that the device doesn't allow.
+pub type Pattern = exactly(List<Char>) | any_char
 
 // The number of characters in a match.
 pub fn Pattern.size(self) -> Size {
   match self {
     :exactly(chars) => chars.size
-    :stray(_) => 1
+    :any_char => 1
   }
 }
 
 // A substitution or a catch-all that has been checked, and split into characters.
 pub data Rule { from: Pattern, to: List<Char>, penalty: Amount, is_whole_word: Bool = false }
-  where from.size() > 0
+  where from.size() > 0 and not (from is :any_char and is_whole_word)
 
 // Checks the substitution that's at this index in the user's list.
 pub fn Rule.new(index: Size, substitution: Substitution, is_whole_word: Bool = false) -> Rule
@@ -99,7 +100,19 @@ pub fn Rule.new(index: Size, substitution: Substitution, is_whole_word: Bool = f
   Rule { from: :exactly(from), to: substitution.to.char_list(), penalty, is_whole_word }
 }
 
-fn Rule.is_empty_catch_all(self) -> Bool { @from is :stray(_) and @to.is_empty() }
+// Checks a catch-all.
+pub fn Rule.catch_all(alphabet: Alphabet, to: Str, penalty: Int) -> Rule fails InvalidCatchAll {
+  amount = Amount.of(penalty) else fail :negative_penalty
+  chars = to.char_list()
+  if chars.first_where(char => alphabet.width_of(char) is none) is some(char) {
+    fail :not_allowed(char)
+  }
+
+  Rule { from: :any_char, to: chars, penalty: amount }
+}
+
+pub fn Rule.is_catch_all(self) -> Bool { @from is :any_char }
+fn Rule.is_empty_catch_all(self) -> Bool { @is_catch_all() and @to.is_empty() }
 
 // The kinds of neighbour that rule out some rule in a table.
 pub data Minded { words: Bool, digits: Bool }
@@ -138,7 +151,6 @@ pub fn Use.replacement(self, rules: [Rule]) -> Passage {
 // Any catch-all comes after those.
 pub type Rulebook {
   pub readonly rules: List<Rule>,
-  pub readonly has_catch_all: Bool,
   by_first_char: Map<Char, List<Size>>,
 
   // The most characters that one step uses up. It's at least 1, for a character that's kept.
@@ -149,10 +161,15 @@ pub type Rulebook {
   claim @minded == minded_by(@rules)
   claim @longest_step >= 1 and every rule in @rules { rule.from.size() <= @longest_step }
   claim is_indexed(@rules, @by_first_char)
-  claim if @has_catch_all { @rules.last() is some(rule) and not rule.is_whole_word }
   claim every index, rule in @rules {
-    (rule.from is :stray(_)) == (@has_catch_all and index == @rules.size - 1)
+    if rule.is_catch_all() { index == @rules.size - 1 }
   }
+
+// Returns the index of the catch-all's rule, if there is one.
+pub fn Rulebook.catch_all(self) -> Size? {
+  last = try @rules.last()
+  if last.is_catch_all() { @rules.size - 1 } else { none }
+}
 
 spec fn is_indexed(rules: [Rule], by_first_char: Map<Char, List<Size>>) -> Bool {
   (every index, rule in rules {
@@ -172,15 +189,8 @@ pub spec fn Rule.is_for(self, substitution: Substitution) -> Bool {
     and @penalty == substitution.penalty
 }
 
-// Whether it's a catch-all for this alphabet, with a replacement that the alphabet allows.
-pub spec fn Rule.is_catch_all_for(self, alphabet: Alphabet) -> Bool {
-  @from is :stray(own) and identical(own, alphabet) and alphabet.allows(@to) and not @is_whole_word
-}
-
 // The rules of the substitutions, without any catch-all.
-pub spec fn Rulebook.listed(self) -> [Rule] {
-  if @has_catch_all { @rules[..@rules.size - 1] } else { @rules }
-}
+pub spec fn Rulebook.listed(self) -> [Rule] { @rules[..(@catch_all() else @rules.size)] }
 
 // Whether there's a rule with this index, and its `from` is in the text at this position.
 pub spec fn matches(rules: [Rule], index: Int, text: [Char], at: Int) -> Bool {
@@ -188,13 +198,15 @@ pub spec fn matches(rules: [Rule], index: Int, text: [Char], at: Int) -> Bool {
     and 0 <= at <= text.size - rules[index].from.size()
     and match rules[index].from {
       :exactly(chars) => text[at..at + chars.size] == chars
-      :stray(alphabet) => alphabet.width_of(text[at]) is none
+      :any_char => true
     }
 }
 
 // Whether the rule matches at this position, and may be used there.
-pub spec fn applies(rules: [Rule], index: Int, text: Passage, at: Int) -> Bool {
-  matches(rules, index, text.chars, at) and rules[index].may_replace(text, at)
+pub spec fn applies(alphabet: Alphabet, rules: [Rule], index: Int, text: Passage, at: Int) -> Bool {
+  matches(rules, index, text.chars, at)
+    and (not rules[index].is_catch_all() or alphabet.width_of(text.chars[at]) is none)
+    and rules[index].may_replace(text, at)
 }
 
 // Whether a match at this position is free, and has no neighbour that rules it out.
@@ -214,26 +226,31 @@ pub spec fn use_at(rules: [Rule], index: Size, text: Passage, at: Size) -> Use {
 }
 
 // Whether the list has the use of every rule that applies anywhere in the text.
-pub spec fn has_matches(listed: [Use], rules: [Rule], text: Passage) -> Bool {
+pub spec fn has_matches(alphabet: Alphabet, listed: [Use], rules: [Rule], text: Passage) -> Bool {
   every at in 0..text.chars.size {
     every index in 0..rules.size {
-      if applies(rules, index, text, at) { listed.has(use_at(rules, index, text, at)) }
+      if applies(alphabet, rules, index, text, at) { listed.has(use_at(rules, index, text, at)) }
     }
   }
 }
 
 // Whether the list has every use that a chain can go on to, from one that's in it.
-pub spec fn is_closed(listed: [Use], rules: [Rule]) -> Bool {
+pub spec fn is_closed(alphabet: Alphabet, listed: [Use], rules: [Rule]) -> Bool {
   every use in listed {
-    use.rule < rules.size and has_matches(listed, rules, use.replacement(rules))
+    use.rule < rules.size and has_matches(alphabet, listed, rules, use.replacement(rules))
   }
 }
 
 // Whether the map lists this use under every use that its replacement offers.
-pub spec fn is_listed_as_user(users: Map<Use, List<Use>>, rules: [Rule], user: Use) -> Bool {
+pub spec fn is_listed_as_user(
+  alphabet: Alphabet,
+  users: Map<Use, List<Use>>,
+  rules: [Rule],
+  user: Use,
+) -> Bool {
   user.rule < rules.size and every at in 0..rules[user.rule].to.size {
     every index in 0..rules.size {
-      if applies(rules, index, user.replacement(rules), at) {
+      if applies(alphabet, rules, index, user.replacement(rules), at) {
         users.get(use_at(rules, index, user.replacement(rules), at)) is some(listed)
           and listed.has(user)
       }
@@ -242,7 +259,7 @@ pub spec fn is_listed_as_user(users: Map<Use, List<Use>>, rules: [Rule], user: U
 }
 
 pub fn Rulebook.new(take rules: List<Rule>) -> Rulebook {
-  proved require every rule in rules { rule.from is :exactly(_) }
+  proved require every rule in rules { not rule.is_catch_all() }
   claim identical(result.rules, old rules)
 
   var by_first_char = Map<Char, List<Size>>(), longest_step: Size = 1
@@ -252,52 +269,46 @@ pub fn Rulebook.new(take rules: List<Rule>) -> Rulebook {
   }
 
   minded = Minded { words: rules.any(rule => rule.is_whole_word), digits: false }
-  Rulebook { rules, has_catch_all: false, by_first_char, longest_step, minded }
+  Rulebook { rules, by_first_char, longest_step, minded }
 }
 
 // Lists a catch-all last, in place of any that's there.
-pub fn Rulebook.set_catch_all(edit self, alphabet: Alphabet, to: Str, penalty: Int)
-    fails InvalidCatchAll {
-  amount = Amount.of(penalty) else fail :negative_penalty
-  chars = to.char_list()
-  if chars.first_where(char => alphabet.width_of(char) is none) is some(char) {
-    fail :not_allowed(char)
-  }
+pub fn Rulebook.set_catch_all(edit self, take rule: Rule) {
+  proved require rule.is_catch_all()
 
-  rule = Rule { from: :stray(alphabet), to: chars, penalty: amount }
-  if @has_catch_all { @rules[@rules.size - 1] = rule } else { @rules.push(rule) }
-  @has_catch_all = true
-  @minded.digits = to.is_empty()
+  is_empty = rule.is_empty_catch_all()
+  if @catch_all() is some(index) { @rules[index] = rule } else { @rules.push(rule) }
+  @minded.digits = is_empty
 }
 
-// Returns the rules that apply at this position, in the order they were listed.
-pub fn Rulebook.matches_at(self, text: Passage, at: Size) -> List<Size> {
+// Returns the rules that apply at this position, in the order they were listed. It's `inline`
+// because every search calls it for every character.
+pub inline fn Rulebook.matches_at(self, alphabet: Alphabet, text: Passage, at: Size) -> List<Size> {
   require at < text.chars.size
-  claim every index in result { applies(@rules, index, text, at) }
+  claim every index in result { applies(alphabet, @rules, index, text, at) }
   claim every index in 0..@rules.size {
-    if applies(@rules, index, text, at) { result.has(index) }
+    if applies(alphabet, @rules, index, text, at) { result.has(index) }
   }
 
-  is_caught = @has_catch_all and @catches(text, at)
-  candidates = @by_first_char.get(text.chars[at])
-    else return if is_caught { [@rules.size - 1] } else { [] }
+  var found = @listed_matches_at(text, at)
+  if @catch_all() is some(index)
+      and alphabet.width_of(text.chars[at]) is none
+      and @rules[index].may_replace(text, at) {
+    found.push(index)
+  }
+
+  found
+}
+
+// The same for the substitutions alone, which are looked up by their first character.
+fn Rulebook.listed_matches_at(self, text: Passage, at: Size) -> List<Size> {
+  candidates = @by_first_char.get(text.chars[at]) else return []
   rest = text.chars[at..]
-  var found = candidates.filter(index => {
+  candidates.filter(index => {
     @rules[index].from is :exactly(chars)
       and rest.starts_with(chars)
       and @rules[index].may_replace(text, at)
   })
-
-  if is_caught { found.push(@rules.size - 1) }
-  found
-}
-
-// Whether the last rule is a catch-all that applies at this position.
-fn Rulebook.catches(self, text: Passage, at: Size) -> Bool {
-  @rules.last() is some(rule)
-    and rule.from is :stray(alphabet)
-    and alphabet.width_of(text.chars[at]) is none
-    and rule.may_replace(text, at)
 }
 
 pub fn Rulebook.use_of(self, index: Size, text: Passage, at: Size) -> Use {
@@ -315,21 +326,21 @@ pub fn Rulebook.use_of(self, index: Size, text: Passage, at: Size) -> Use {
 
 // Returns the uses that the text offers, then those that their replacements offer, and so on. A
 // search scans the replacements of no others.
-pub fn Rulebook.reachable_from(self, text: Passage) -> List<Use> {
-  claim has_matches(result, @rules, text) and is_closed(result, @rules)
+pub fn Rulebook.reachable_from(self, alphabet: Alphabet, text: Passage) -> List<Use> {
+  claim has_matches(alphabet, result, @rules, text) and is_closed(alphabet, result, @rules)
 
   var found = Set<Use>(), done: Size = 0
-  @add_matches(text, edit found)
+  @add_matches(alphabet, text, edit found)
   while done < found.size {
     decreases 9 * @rules.size - done
     invariant every use in found.keys() { use.rule < @rules.size }
     invariant every i in 0..done {
-      has_matches(found.keys(), @rules, found.keys()[i].replacement(@rules))
+      has_matches(alphabet, found.keys(), @rules, found.keys()[i].replacement(@rules))
     }
 
     proof pigeonhole_in_range(found.keys(), use => use.number(), 0, 9 * @rules.size)
     next = found.key_at(done)
-    @add_matches(next.replacement(@rules), edit found)
+    @add_matches(alphabet, next.replacement(@rules), edit found)
     done += 1
   }
 
@@ -340,24 +351,24 @@ pub fn Rulebook.reachable_from(self, text: Passage) -> List<Use> {
 spec fn Use.number(self) -> Int { 9 * @rule + 3 * Int(@edges.before) + Int(@edges.after) }
 
 // For each use, returns those of the given ones whose replacement offers it.
-pub fn Rulebook.users_among(self, given: [Use]) -> Map<Use, List<Use>> {
+pub fn Rulebook.users_among(self, alphabet: Alphabet, given: [Use]) -> Map<Use, List<Use>> {
   proved require every use in given { use.rule < @rules.size }
-  claim every user in given { is_listed_as_user(result, @rules, user) }
+  claim every user in given { is_listed_as_user(alphabet, result, @rules, user) }
   claim every _, listed in result {
     every user in listed { given.has(user) }
   }
 
   var users = Map<Use, List<Use>>()
   for done, user in given {
-    invariant every i in 0..done { is_listed_as_user(users, @rules, given[i]) }
+    invariant every i in 0..done { is_listed_as_user(alphabet, users, @rules, given[i]) }
     invariant every _, listed in users {
       every each in listed { given.has(each) }
     }
 
     var used = Set<Use>()
-    @add_matches(user.replacement(@rules), edit used)
+    @add_matches(alphabet, user.replacement(@rules), edit used)
     for at, use in used.keys() {
-      invariant every i in 0..done { is_listed_as_user(users, @rules, given[i]) }
+      invariant every i in 0..done { is_listed_as_user(alphabet, users, @rules, given[i]) }
       invariant every _, listed in users {
         every each in listed { given.has(each) }
       }
@@ -373,18 +384,20 @@ pub fn Rulebook.users_among(self, given: [Use]) -> Map<Use, List<Use>> {
   users
 }
 
-fn Rulebook.add_matches(self, text: Passage, edit found: Set<Use>) {
+fn Rulebook.add_matches(self, alphabet: Alphabet, text: Passage, edit found: Set<Use>) {
   claim (old found).keys().is_prefix_of(found.keys())
   claim every use in found.keys() { (old found).has(use) or use.rule < @rules.size }
-  claim has_matches(found.keys(), @rules, text)
+  claim has_matches(alphabet, found.keys(), @rules, text)
 
   for at in 0..text.chars.size {
     invariant every earlier in 0..at {
       every index in 0..@rules.size {
-        if applies(@rules, index, text, earlier) { found.has(use_at(@rules, index, text, earlier)) }
+        if applies(alphabet, @rules, index, text, earlier) {
+          found.has(use_at(@rules, index, text, earlier))
+        }
       }
     }
 
-    for index in @matches_at(text, at) { found.add(@use_of(index, text, at)) }
+    for index in @matches_at(alphabet, text, at) { found.add(@use_of(index, text, at)) }
   }
 }

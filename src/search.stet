@@ -41,7 +41,7 @@ pub fn search(alphabet: Alphabet, book: Rulebook, goal: Goal, text: Passage) -> 
     }
   }
 
-  reachable = book.reachable_from(text)
+  reachable = book.reachable_from(alphabet, text)
   expansions = expand(alphabet, book, goal, reachable)
   prove every plan: Plan {
     if plan.writes(alphabet, book.rules, text, 0) {
@@ -60,11 +60,11 @@ pub fn search(alphabet: Alphabet, book: Rulebook, goal: Goal, text: Passage) -> 
 // A pass sees only what earlier passes found. So of two plans that cost the same, the one with the
 // shorter chain is found first and stays, whatever order the uses are scanned in.
 fn expand(alphabet: Alphabet, book: Rulebook, goal: Goal, reachable: [Use]) -> Expansions {
-  proved require is_closed(reachable, book.rules)
+  proved require is_closed(alphabet, reachable, book.rules)
   claim are_sound(alphabet, book.rules, goal, result)
   claim every use in reachable { is_settled(alphabet, book.rules, goal, result, use) }
 
-  users = book.users_among(reachable)
+  users = book.users_among(alphabet, reachable)
   var expansions = Expansions(), stale = Set.of(reachable)
   spec var passes = 0
   while not stale.is_empty() {
@@ -266,7 +266,7 @@ fn frontier_at(
     frontier = merge(goal, frontier, :keep(width), suffixes[at + 1])
   }
 
-  found = book.matches_at(text, at)
+  found = book.matches_at(alphabet, text, at)
   for done, index in found {
     // Each plan so far is real, and each rule so far has been tried.
     invariant is_sound(alphabet, book.rules, goal, text, at, frontier)
@@ -321,7 +321,7 @@ pub fn obstacle(alphabet: Alphabet, book: Rulebook, text: Passage) -> Size {
     not is_writable(alphabet, book.rules, text.up_to(end))
   }
 
-  reachable = book.reachable_from(text)
+  reachable = book.reachable_from(alphabet, text)
   expansions = expand(alphabet, book, :narrowest, reachable)
   prove every use in reachable { knows_writable(alphabet, book.rules, expansions, use) } by {
     settled_knows_writable(alphabet, book.rules, expansions, reachable, use)
@@ -345,7 +345,7 @@ pub fn obstacle(alphabet: Alphabet, book: Rulebook, text: Passage) -> Size {
       is_reached[at + 1] = true
     }
 
-    found = book.matches_at(text, at)
+    found = book.matches_at(alphabet, text, at)
     for done, index in found {
       invariant alphabet.width_of(char) is none or is_reached[at + 1]
 

@@ -139,7 +139,9 @@ proof fn keeping(alphabet: Alphabet, rules: [Rule], text: Passage, at: Int, plan
 
 // A plan that uses a rule at `at` is a plan for its replacement, and one for the text after it.
 proof fn replacing(alphabet: Alphabet, rules: [Rule], text: Passage, at: Int, plan: Plan) {
-  claim if plan is :changed(change) and change.at == at and applies(rules, change.rule, text, at) {
+  claim if plan is :changed(change)
+      and change.at == at
+      and applies(alphabet, rules, change.rule, text, at) {
     rule = rules[change.rule]
     end = at + rule.from.size()
     replacement = change.use_in(rules, text).replacement(rules)
@@ -186,7 +188,7 @@ proof fn some_step_begins(
 
   require has_tried_keeping(alphabet, goal, text.chars[at], suffixes[at + 1], frontier)
   require every index in 0..book.rules.size {
-    if applies(book.rules, index, text, at) {
+    if applies(alphabet, book.rules, index, text, at) {
       has_tried_rule(book.rules, goal, expansions, text, at, suffixes, index, frontier)
     }
   }
@@ -224,7 +226,7 @@ proof fn settled_is_enough(
   start: Int,
   plan: Plan,
 ) {
-  require is_closed(reachable, rules), has_matches(reachable, rules, text)
+  require is_closed(alphabet, reachable, rules), has_matches(alphabet, reachable, rules, text)
   require every use in reachable { is_settled(alphabet, rules, goal, expansions, use) }
   require plan.writes(alphabet, rules, text, start)
   claim needs_only(alphabet, rules, goal, expansions, text, plan)
@@ -238,10 +240,16 @@ proof fn settled_is_enough(
 }
 
 // Whether the two agree on every use that the text offers.
-spec fn agree_on(rules: [Rule], earlier: Expansions, later: Expansions, text: Passage) -> Bool {
+spec fn agree_on(
+  alphabet: Alphabet,
+  rules: [Rule],
+  earlier: Expansions,
+  later: Expansions,
+  text: Passage,
+) -> Bool {
   every at in 0..text.chars.size {
     every index in 0..rules.size {
-      if applies(rules, index, text, at) {
+      if applies(alphabet, rules, index, text, at) {
         use = use_at(rules, index, text, at)
         identical(known_for(earlier, use), known_for(later, use))
       }
@@ -259,12 +267,13 @@ proof fn stays_complete(
   text: Passage,
   frontier: [Candidate],
 ) {
-  require agree_on(rules, earlier, later, text)
+  require agree_on(alphabet, rules, earlier, later, text)
   require is_complete(alphabet, rules, goal, earlier, text, 0, frontier)
   claim is_complete(alphabet, rules, goal, later, text, 0, frontier)
 
   prove every plan: Plan {
-    if plan.is_permitted(rules, text) and needs_only(alphabet, rules, goal, later, text, plan) {
+    if plan.is_permitted(alphabet, rules, text)
+        and needs_only(alphabet, rules, goal, later, text, plan) {
       needs_only(alphabet, rules, goal, earlier, text, plan)
     }
   } by {
@@ -281,8 +290,9 @@ proof fn needed_earlier(
   text: Passage,
   plan: Plan,
 ) {
-  require agree_on(rules, earlier, later, text)
-  require plan.is_permitted(rules, text), needs_only(alphabet, rules, goal, later, text, plan)
+  require agree_on(alphabet, rules, earlier, later, text)
+  require plan.is_permitted(alphabet, rules, text),
+    needs_only(alphabet, rules, goal, later, text, plan)
   claim needs_only(alphabet, rules, goal, earlier, text, plan)
 
   if plan is :changed(change) {
