@@ -11,15 +11,16 @@ import ./src/promises {
   catches_only_strays, is_digit, keeps_clear_of_digits, keeps_pieces, keeps_words_whole,
   permitted_exactly, pieces_are_kept,
 }
-import ./src/rules { Rule, Rulebook, is_bad }
+import ./src/rules { Rule, Rulebook }
 import ./src/search { catch_all_gets_past, obstacle, search }
+import ./src/substitutions as listing { is_bad }
 
 pub type Alphabet = alphabets.Alphabet
-pub type Substitution = rules.Substitution
-pub type Scoped = rules.Scoped
+pub type Substitution = listing.Substitution
+pub type Scoped = listing.Scoped
 pub type Piece = passages.Piece
-pub type InvalidSubstitution = rules.InvalidSubstitution
-pub type InvalidCatchAll = rules.InvalidCatchAll
+pub type InvalidSubstitution = listing.InvalidSubstitution
+pub type InvalidCatchAll = listing.InvalidCatchAll
 
 // A device's alphabet and substitutions. Make it once, and use it for any number of texts.
 pub type Fitter { alphabet: Alphabet, book: Rulebook }

@@ -1,5 +1,5 @@
 import ./plans
-import ./rules { Substitution }
+import ./substitutions { Substitution }
 
 // Returns each version in the frontier, with its width and its penalty.
 fn versions(goal: Goal, text: Str, rows: [(Str, Str, Int)]) -> List<(Text, Int, Int)> {
