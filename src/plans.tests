@@ -1,6 +1,4 @@
-fn rule(from: Str, to: Str) -> Rule {
-  Rule { from: :exactly(from.char_list()), to: to.char_list(), penalty: 1 }
-}
+import ./helpers { rule }
 
 fn change(at: Size, index: Size, inner: Plan = :unchanged, rest: Plan = :unchanged) -> Plan {
   :changed(Frozen.of(Change { at, rule: index, inner, rest }))

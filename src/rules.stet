@@ -161,39 +161,6 @@ pub spec fn use_at(rules: [Rule], index: Size, text: Passage, at: Size) -> Use {
   Use { rule: index, edges: minded_by(rules).reduce(edges) }
 }
 
-// Whether the list has the use of every rule that applies anywhere in the text.
-pub spec fn has_matches(alphabet: Alphabet, listed: [Use], rules: [Rule], text: Passage) -> Bool {
-  every at in 0..text.chars.size {
-    every index in 0..rules.size {
-      if applies(alphabet, rules, index, text, at) { listed.has(use_at(rules, index, text, at)) }
-    }
-  }
-}
-
-// Whether the list has every use that a chain can go on to, from one that's in it.
-pub spec fn is_closed(alphabet: Alphabet, listed: [Use], rules: [Rule]) -> Bool {
-  every use in listed {
-    use.rule < rules.size and has_matches(alphabet, listed, rules, use.replacement(rules))
-  }
-}
-
-// Whether the map lists this use under every use that its replacement offers.
-pub spec fn is_listed_as_user(
-  alphabet: Alphabet,
-  users: Map<Use, List<Use>>,
-  rules: [Rule],
-  user: Use,
-) -> Bool {
-  user.rule < rules.size and every at in 0..rules[user.rule].to.size {
-    every index in 0..rules.size {
-      if applies(alphabet, rules, index, user.replacement(rules), at) {
-        users.get(use_at(rules, index, user.replacement(rules), at)) is some(listed)
-          and listed.has(user)
-      }
-    }
-  }
-}
-
 pub fn Rulebook.new(take rules: List<Rule>) -> Rulebook {
   proved require every rule in rules { not rule.is_catch_all() }
   claim identical(result.rules, old rules)
@@ -258,82 +225,4 @@ pub fn Rulebook.use_of(self, index: Size, text: Passage, at: Size) -> Use {
   }
 
   Use { rule: index, edges }
-}
-
-// Returns the uses that the text offers, then those that their replacements offer, and so on. A
-// search scans the replacements of no others.
-pub fn Rulebook.reachable_from(self, alphabet: Alphabet, text: Passage) -> List<Use> {
-  claim has_matches(alphabet, result, @rules, text) and is_closed(alphabet, result, @rules)
-
-  var found = Set<Use>(), done: Size = 0
-  @add_matches(alphabet, text, edit found)
-  while done < found.size {
-    decreases 9 * @rules.size - done
-    invariant every use in found.keys() { use.rule < @rules.size }
-    invariant every i in 0..done {
-      has_matches(alphabet, found.keys(), @rules, found.keys()[i].replacement(@rules))
-    }
-
-    proof pigeonhole_in_range(found.keys(), use => use.number(), 0, 9 * @rules.size)
-    next = found.key_at(done)
-    @add_matches(alphabet, next.replacement(@rules), edit found)
-    done += 1
-  }
-
-  found.keys()
-}
-
-// Numbers the nine uses that each rule can have.
-spec fn Use.number(self) -> Int { 9 * @rule + 3 * Int(@edges.before) + Int(@edges.after) }
-
-// For each use, returns those of the given ones whose replacement offers it.
-pub fn Rulebook.users_among(self, alphabet: Alphabet, given: [Use]) -> Map<Use, List<Use>> {
-  proved require every use in given { use.rule < @rules.size }
-  claim every user in given { is_listed_as_user(alphabet, result, @rules, user) }
-  claim every _, listed in result {
-    every user in listed { given.has(user) }
-  }
-
-  var users = Map<Use, List<Use>>()
-  for done, user in given {
-    invariant every i in 0..done { is_listed_as_user(alphabet, users, @rules, given[i]) }
-    invariant every _, listed in users {
-      every each in listed { given.has(each) }
-    }
-
-    var used = Set<Use>()
-    @add_matches(alphabet, user.replacement(@rules), edit used)
-    for at, use in used.keys() {
-      invariant every i in 0..done { is_listed_as_user(alphabet, users, @rules, given[i]) }
-      invariant every _, listed in users {
-        every each in listed { given.has(each) }
-      }
-
-      invariant every i in 0..at {
-        users.get(used.keys()[i]) is some(listed) and listed.has(user)
-      }
-
-      users.get_or_insert(use, []).push(user)
-    }
-  }
-
-  users
-}
-
-fn Rulebook.add_matches(self, alphabet: Alphabet, text: Passage, edit found: Set<Use>) {
-  claim (old found).keys().is_prefix_of(found.keys())
-  claim every use in found.keys() { (old found).has(use) or use.rule < @rules.size }
-  claim has_matches(alphabet, found.keys(), @rules, text)
-
-  for at in 0..text.chars.size {
-    invariant every earlier in 0..at {
-      every index in 0..@rules.size {
-        if applies(alphabet, @rules, index, text, earlier) {
-          found.has(use_at(@rules, index, text, earlier))
-        }
-      }
-    }
-
-    for index in @matches_at(alphabet, text, at) { found.add(@use_of(index, text, at)) }
-  }
 }

@@ -8,10 +8,11 @@
 part obstacle_proof, passes_proof, search_proof
 
 import ./alphabet { Alphabet }
+import ./chains { has_matches, is_closed, reachable_from, users_among }
 import ./frontiers { Candidate, Cost, Goal, Replacement, Step, cost_of, is_as_good, merge }
 import ./passages { Passage }
 import ./plans { Change, Plan, is_writable }
-import ./rules { Rule, Rulebook, Use, applies, has_matches, is_closed, is_listed_as_user, use_at }
+import ./rules { Rule, Rulebook, Use, applies, use_at }
 
 // The frontier of a rule's replacement, for each use. One is absent until it can be written.
 type Expansions = Map<Use, List<Candidate>>
@@ -41,7 +42,7 @@ pub fn search(alphabet: Alphabet, book: Rulebook, goal: Goal, text: Passage) -> 
     }
   }
 
-  reachable = book.reachable_from(alphabet, text)
+  reachable = reachable_from(alphabet, book, text)
   expansions = expand(alphabet, book, goal, reachable)
   prove every plan: Plan {
     if plan.writes(alphabet, book.rules, text, 0) {
@@ -64,7 +65,7 @@ fn expand(alphabet: Alphabet, book: Rulebook, goal: Goal, reachable: [Use]) -> E
   claim are_sound(alphabet, book.rules, goal, result)
   claim every use in reachable { is_settled(alphabet, book.rules, goal, result, use) }
 
-  users = book.users_among(alphabet, reachable)
+  users = users_among(alphabet, book, reachable)
   var expansions = Expansions(), stale = Set.of(reachable)
   spec var passes = 0
   while not stale.is_empty() {
@@ -321,7 +322,7 @@ pub fn obstacle(alphabet: Alphabet, book: Rulebook, text: Passage) -> Size {
     not is_writable(alphabet, book.rules, text.up_to(end))
   }
 
-  reachable = book.reachable_from(alphabet, text)
+  reachable = reachable_from(alphabet, book, text)
   expansions = expand(alphabet, book, :narrowest, reachable)
   prove every use in reachable { knows_writable(alphabet, book.rules, expansions, use) } by {
     settled_knows_writable(alphabet, book.rules, expansions, reachable, use)
