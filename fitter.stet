@@ -11,7 +11,8 @@ import ./src/promises {
   catches_only_strays, is_digit, keeps_clear_of_digits, keeps_pieces, keeps_words_whole,
   permitted_exactly, pieces_are_kept,
 }
-import ./src/rules { Rule, Rulebook }
+import ./src/rulebook { Rulebook }
+import ./src/rules { Rule }
 import ./src/search { catch_all_gets_past, obstacle, search }
 import ./src/substitutions as listing { is_bad }
 

@@ -2,7 +2,9 @@
 
 import ./alphabet { Alphabet }
 import ./passages { Neighbour, Passage }
-import ./rules { Rule, Rulebook, Use, applies, use_at }
+import ./rulebook { Rulebook }
+import ./rules { Rule, applies }
+import ./uses { Use, use_at }
 
 // Returns the uses that the text offers, then those that their replacements offer, and so on. A
 // search scans the replacements of no others.

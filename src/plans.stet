@@ -2,7 +2,8 @@
 
 import ./alphabet { Alphabet }
 import ./passages { Passage }
-import ./rules { Rule, Use, applies, matches, use_at }
+import ./rules { Rule, applies, matches }
+import ./uses { Use, use_at }
 
 // The search holds many plans that end alike, so they share their changes.
 pub type Plan = unchanged | changed(Frozen<Change>)

@@ -6,7 +6,8 @@ import unicode
 import ./alphabet { Alphabet }
 import ./passages { Edges, Passage, Piece, chars_of, flags_of, is_letter_mark_or_digit }
 import ./plans { Change, Plan }
-import ./rules { Rule, matches, minded_by }
+import ./rules { Rule, matches }
+import ./uses { minded_by }
 
 spec fn is_letter_like(neighbour: Char?) -> Bool {
   neighbour is some(char) and is_letter_mark_or_digit(char)

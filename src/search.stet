@@ -12,7 +12,9 @@ import ./chains { has_matches, is_closed, reachable_from, users_among }
 import ./frontiers { Candidate, Cost, Goal, Replacement, Step, cost_of, is_as_good, merge }
 import ./passages { Passage }
 import ./plans { Change, Plan, is_writable }
-import ./rules { Rule, Rulebook, Use, applies, use_at }
+import ./rulebook { Rulebook }
+import ./rules { Rule, applies }
+import ./uses { Use, use_at }
 
 // The frontier of a rule's replacement, for each use. One is absent until it can be written.
 type Expansions = Map<Use, List<Candidate>>
