@@ -5,6 +5,7 @@ pub module
 
 import ./src/alphabet as alphabets
 import ./src/frontiers { Candidate, too_large }
+import ./src/obstacle { catch_all_gets_past, find_obstacle }
 import ./src/passages { Passage, chars_of, flags_of }
 import ./src/plans { Plan }
 import ./src/promises {
@@ -13,7 +14,7 @@ import ./src/promises {
 }
 import ./src/rulebook { Rulebook }
 import ./src/rules { Rule }
-import ./src/search { catch_all_gets_past, obstacle, search }
+import ./src/search { search }
 import ./src/substitutions as listing { is_bad }
 
 pub type Alphabet = alphabets.Alphabet
@@ -212,7 +213,7 @@ fn Fitter.choose(self, text: Passage, budget: Int) -> Candidate fails FitError {
   }
 
   cheapest = least_damaged(search(@alphabet, @book, :cheapest, text)) else {
-    position = obstacle(@alphabet, @book, text)
+    position = find_obstacle(@alphabet, @book, text)
     proof if @book.catch_all() is some(index) {
       catch_all_gets_past(@alphabet, @book.rules, index, text, position)
     }

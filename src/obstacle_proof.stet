@@ -1,6 +1,6 @@
-// The terms and lemmas that prove which position `obstacle` returns.
+// The terms and lemmas that prove which position `find_obstacle` returns.
 
-part of search
+part of obstacle
 
 // Whether the use has an expansion exactly if its replacement can be written.
 spec fn knows_writable(

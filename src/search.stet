@@ -5,19 +5,19 @@
 // are scanned first, over and over, until none of their frontiers improves. That frontier depends
 // on the neighbours of the match, so there's one for each Use of a rule.
 
-part obstacle_proof, passes_proof, search_proof
+part passes_proof, search_proof
 
 import ./alphabet { Alphabet }
 import ./chains { has_matches, is_closed, reachable_from, users_among }
 import ./frontiers { Candidate, Cost, Goal, Replacement, Step, cost_of, is_as_good, merge }
 import ./passages { Passage }
-import ./plans { Change, Plan, is_writable }
+import ./plans { Plan }
 import ./rulebook { Rulebook }
 import ./rules { Rule, applies }
 import ./uses { Use, use_at }
 
 // The frontier of a rule's replacement, for each use. One is absent until it can be written.
-type Expansions = Map<Use, List<Candidate>>
+pub type Expansions = Map<Use, List<Candidate>>
 
 // Whether each plan in the frontier writes the text, costs what it says, and is within any budget.
 pub spec fn is_sound(
@@ -57,12 +57,14 @@ pub fn search(alphabet: Alphabet, book: Rulebook, goal: Goal, text: Passage) -> 
   scan(alphabet, book, goal, expansions, text)
 }
 
+// Returns the frontier of each reachable use's replacement.
+//
 // As in Bellman-Ford, each pass follows the chains one link further. Going round a cycle never
 // helps, so there's at most one pass for each use, and one more that finds nothing.
 //
 // A pass sees only what earlier passes found. So of two plans that cost the same, the one with the
 // shorter chain is found first and stays, whatever order the uses are scanned in.
-fn expand(alphabet: Alphabet, book: Rulebook, goal: Goal, reachable: [Use]) -> Expansions {
+pub fn expand(alphabet: Alphabet, book: Rulebook, goal: Goal, reachable: [Use]) -> Expansions {
   proved require is_closed(alphabet, reachable, book.rules)
   claim are_sound(alphabet, book.rules, goal, result)
   claim every use in reachable { is_settled(alphabet, book.rules, goal, result, use) }
@@ -314,73 +316,4 @@ fn frontier_at(
   }
 
   frontier
-}
-
-// For a text that no plan can write, returns the furthest position that a plan can get to.
-pub fn obstacle(alphabet: Alphabet, book: Rulebook, text: Passage) -> Size {
-  proved require not is_writable(alphabet, book.rules, text)
-  claim result < text.chars.size and is_writable(alphabet, book.rules, text.up_to(result))
-  claim every end in result + 1..=text.chars.size {
-    not is_writable(alphabet, book.rules, text.up_to(end))
-  }
-
-  reachable = reachable_from(alphabet, book, text)
-  expansions = expand(alphabet, book, :narrowest, reachable)
-  prove every use in reachable { knows_writable(alphabet, book.rules, expansions, use) } by {
-    settled_knows_writable(alphabet, book.rules, expansions, reachable, use)
-  }
-
-  prove Plan.unchanged.writes(alphabet, book.rules, text.up_to(0), 0)
-  var is_reached = List.filled(text.chars.size + 1, false), furthest: Size = 0
-  is_reached[0] = true
-  for at, char in text.chars {
-    // There's a mark for each position, and the start is always reached.
-    invariant is_reached.size == text.chars.size + 1 and is_reached[0]
-    invariant every i in furthest + 1..at { not is_reached[i] }
-    invariant every end in 0..=text.chars.size {
-      if is_reached[end] { is_writable(alphabet, book.rules, text.up_to(end)) }
-    }
-
-    if not is_reached[at] { continue }
-    furthest = at
-    if alphabet.width_of(char) is not none {
-      proof extending_by_char(alphabet, book.rules, text, at)
-      is_reached[at + 1] = true
-    }
-
-    found = book.matches_at(alphabet, text, at)
-    for done, index in found {
-      invariant alphabet.width_of(char) is none or is_reached[at + 1]
-
-      // A position is only marked if the text can be written up to it.
-      invariant every end in 0..=text.chars.size {
-        if is_reached[end] { is_writable(alphabet, book.rules, text.up_to(end)) }
-      }
-
-      invariant every i in 0..at {
-        if is_reached[i] { has_stepped(alphabet, book.rules, text, is_reached, i) }
-      }
-
-      invariant every i in 0..done {
-        has_followed(alphabet, book.rules, text, is_reached, at, found[i])
-      }
-
-      use = book.use_of(index, text, at)
-      prove knows_writable(alphabet, book.rules, expansions, use)
-      if expansions.has(use) {
-        proof extending_by_rule(alphabet, book.rules, text, at, index)
-        is_reached[at + book.rules[index].from.size()] = true
-      }
-    }
-  }
-
-  prove every end in 0..=text.chars.size {
-    every plan: Plan {
-      if plan.writes(alphabet, book.rules, text.up_to(end), 0) { is_reached[end] }
-    }
-  } by {
-    plan_reaches(alphabet, book.rules, text, is_reached, 0, end, plan)
-  }
-
-  furthest
 }

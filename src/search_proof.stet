@@ -2,7 +2,12 @@
 
 part of search
 
-spec fn are_sound(alphabet: Alphabet, rules: [Rule], goal: Goal, expansions: Expansions) -> Bool {
+pub spec fn are_sound(
+  alphabet: Alphabet,
+  rules: [Rule],
+  goal: Goal,
+  expansions: Expansions,
+) -> Bool {
   every use, frontier in expansions {
     use.rule < rules.size
       and frontier.size > 0
@@ -51,7 +56,7 @@ spec fn is_complete(
 }
 
 // Whether another scan of this use's replacement would find nothing better.
-spec fn is_settled(
+pub spec fn is_settled(
   alphabet: Alphabet,
   rules: [Rule],
   goal: Goal,
@@ -216,7 +221,7 @@ proof fn some_step_begins(
 
 // Once no expansion improves, they're as good as any chain, however long. This is by induction on
 // the plan.
-proof fn settled_is_enough(
+pub proof fn settled_is_enough(
   alphabet: Alphabet,
   rules: [Rule],
   goal: Goal,
