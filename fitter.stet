@@ -9,7 +9,7 @@ import ./src/obstacle { catch_all_gets_past, find_obstacle }
 import ./src/passages { Passage, chars_of, flags_of }
 import ./src/plans { Plan }
 import ./src/promises {
-  catches_only_strays, is_digit, keeps_clear_of_digits, keeps_pieces, keeps_words_whole,
+  Sides, catches_only_strays, is_digit, keeps_clear_of_digits, keeps_pieces, keeps_words_whole,
   permitted_exactly, pieces_are_kept,
 }
 import ./src/rulebook { Rulebook }
@@ -182,7 +182,7 @@ fn Fitter.fit_around(self, text: Str, protected: [Bool], budget: Int) -> Fitted 
   best = @choose(Passage { chars, protected }, min(budget, too_large - 1))
   if best.cost.penalty == too_large { fail :overflow }
 
-  proof permitted_exactly(@alphabet, @book.rules, none, false, original, none, false, best.plan)
+  proof permitted_exactly(@alphabet, @book.rules, original, Sides {}, best.plan)
   output = Text.from_chars(plans.apply(@book.rules, chars, best.plan))
   Fitted { text: output, width: best.cost.width, penalty: best.cost.penalty }
 }
@@ -275,9 +275,9 @@ spec fn Fitter.is_true_refusal(self, text: Passage, budget: Int, problem: FitErr
 // to a digit.
 spec fn Fitter.gives(self, text: Passage, plan: Plan, fitted: Fitted) -> Bool {
   @can_write(text, plan)
-    and keeps_words_whole(@book.rules, false, text.chars, false, plan)
+    and keeps_words_whole(@book.rules, text.chars, Sides {}, plan)
     and catches_only_strays(@alphabet, @book.rules, text.chars, plan)
-    and keeps_clear_of_digits(@book.rules, none, text.chars, none, plan)
+    and keeps_clear_of_digits(@book.rules, text.chars, Sides {}, plan)
     and fitted.text.char_list() == plan.output(@book.rules, text.chars, 0)
     and fitted.penalty == plan.penalty(@book.rules)
 }
@@ -312,8 +312,7 @@ spec fn Fitter.is_beyond_catch_all(self, text: Passage, found: Obstacle) -> Bool
   index = @book.catch_all() else return true
   is_protected = text.protected.get(found.position) == true
   is_empty = @book.rules[index].to.is_empty()
-  is_by_digit =
-    is_digit(text.chars.get(found.position - 1)) or is_digit(text.chars.get(found.position + 1))
+  is_by_digit = is_digit(text.chars, found.position - 1) or is_digit(text.chars, found.position + 1)
   @alphabet.width_of(found.char) is none and (is_protected or (is_empty and is_by_digit))
 }
 

@@ -6,67 +6,66 @@ part promises_proof
 
 import unicode
 import ./alphabet { Alphabet }
-import ./passages { Edges, Passage, Piece, chars_of, flags_of, is_letter_mark_or_digit }
+import ./passages { Edges, Neighbour, Passage, Piece, chars_of, flags_of }
 import ./plans { Change, Plan }
 import ./rules { Rule, matches }
-import ./uses { minded_by }
+import ./uses { Minded, minded_by }
 
-spec fn is_letter_like(neighbour: Char?) -> Bool {
-  neighbour is some(char) and is_letter_mark_or_digit(char)
+spec fn is_letter_mark_or_digit(text: [Char], at: Int) -> Bool {
+  text.get(at) is some(char) and passages.is_letter_mark_or_digit(char)
 }
 
-pub spec fn is_digit(neighbour: Char?) -> Bool {
-  neighbour is some(char) and unicode.is_digit(char)
+pub spec fn is_digit(text: [Char], at: Int) -> Bool {
+  text.get(at) is some(char) and unicode.is_digit(char)
 }
 
-// Whether there's a word character at this position of a text or a replacement. `beyond` is the
-// answer for a position outside it.
-spec fn is_word(text: [Char], at: Int, beyond: Bool) -> Bool {
-  char = text.get(at) else return beyond
-  is_letter_mark_or_digit(char)
+// What a neighbour counts as. The start and the end of the whole text are neither.
+pub spec data Side { is_word: Bool = false, is_digit: Bool = false }
+
+// The neighbours of a match. Its replacement has the same ones.
+pub spec data Sides { before: Side = Side {}, after: Side = Side {} }
+
+// What the character at this position of a text or a replacement counts as, if there is one.
+spec fn side_at(text: [Char], at: Int) -> Side? {
+  char = try text.get(at)
+  is_word = is_letter_mark_or_digit(text, at)
     or char is '\u{ad}' | '\u{200c}' | '\u{200d}' | '\u{2060}'
     or (char is '\'' | '’'
-      and is_letter_like(text.get(at - 1))
-      and is_letter_like(text.get(at + 1)))
-    or (char is '.' | ',' and is_digit(text.get(at - 1)) and is_digit(text.get(at + 1)))
+      and is_letter_mark_or_digit(text, at - 1)
+      and is_letter_mark_or_digit(text, at + 1))
+    or (char is '.' | ',' and is_digit(text, at - 1) and is_digit(text, at + 1))
+  Side { is_word, is_digit: is_digit(text, at) }
 }
 
-// Whether no whole-word rule is used next to a word character, at any step of a chain. The flags
-// say whether the text has one as its own neighbour, which only a replacement can.
-pub spec fn keeps_words_whole(
-  rules: [Rule],
-  word_before: Bool,
-  text: [Char],
-  word_after: Bool,
-  plan: Plan,
-) -> Bool {
+// The neighbours of a range of the text. `outer` is the text's own, which count at its ends.
+spec fn sides_of(text: [Char], outer: Sides, start: Int, end: Int) -> Sides {
+  Sides {
+    before: side_at(text, start - 1) else outer.before,
+    after: side_at(text, end) else outer.after,
+  }
+}
+
+// Whether no whole-word rule is used next to a word character, at any step of a chain.
+pub spec fn keeps_words_whole(rules: [Rule], text: [Char], outer: Sides, plan: Plan) -> Bool {
   :changed(change) = plan else return true
   if not matches(rules, change.rule, text, change.at) { return false }
   rule = rules[change.rule]
-  left = is_word(text, change.at - 1, word_before)
-  right = is_word(text, change.at + rule.from.size(), word_after)
-  not (rule.is_whole_word and (left or right))
-    and keeps_words_whole(rules, left, rule.to, right, change.inner)
-    and keeps_words_whole(rules, word_before, text, word_after, change.rest)
+  sides = sides_of(text, outer, change.at, change.at + rule.from.size())
+  not (rule.is_whole_word and (sides.before.is_word or sides.after.is_word))
+    and keeps_words_whole(rules, rule.to, sides, change.inner)
+    and keeps_words_whole(rules, text, outer, change.rest)
 }
 
-// Whether an empty catch-all deletes no character next to a digit, at any step of a chain. `before`
-// and `after` are the text's own neighbours, if it's a replacement that has any.
-pub spec fn keeps_clear_of_digits(
-  rules: [Rule],
-  before: Char?,
-  text: [Char],
-  after: Char?,
-  plan: Plan,
-) -> Bool {
+// Whether an empty catch-all deletes no character next to a digit, at any step of a chain.
+pub spec fn keeps_clear_of_digits(rules: [Rule], text: [Char], outer: Sides, plan: Plan) -> Bool {
   :changed(change) = plan else return true
   if not matches(rules, change.rule, text, change.at) { return false }
   rule = rules[change.rule]
-  left = text.get(change.at - 1) else before
-  right = text.get(change.at + rule.from.size()) else after
-  not (rule.from is :any_char and rule.to.size == 0 and (is_digit(left) or is_digit(right)))
-    and keeps_clear_of_digits(rules, left, rule.to, right, change.inner)
-    and keeps_clear_of_digits(rules, before, text, after, change.rest)
+  sides = sides_of(text, outer, change.at, change.at + rule.from.size())
+  is_empty_catch_all = rule.from is :any_char and rule.to.size == 0
+  not (is_empty_catch_all and (sides.before.is_digit or sides.after.is_digit))
+    and keeps_clear_of_digits(rules, rule.to, sides, change.inner)
+    and keeps_clear_of_digits(rules, text, outer, change.rest)
 }
 
 // Whether the catch-all only ever replaces one character, which the alphabet doesn't allow, at any
@@ -85,13 +84,11 @@ pub spec fn catches_only_strays(
     and catches_only_strays(alphabet, rules, text, change.rest)
 }
 
-// Whether no match in the text includes a protected character.
+// Whether no match in the text includes a protected character. A change with no rule has no match.
 spec fn spares(rules: [Rule], protected: [Bool], plan: Plan) -> Bool {
   :changed(change) = plan else return true
-  change.rule < rules.size
-    and (every at in change.at..change.at + rules[change.rule].from.size() {
-      protected.get(at) != true
-    })
+  rule = rules.get(change.rule) else return true
+  (every at in change.at..change.at + rule.from.size() { protected.get(at) != true })
     and spares(rules, protected, change.rest)
 }
 

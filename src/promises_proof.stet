@@ -2,51 +2,41 @@
 
 part of promises
 
-// A plan is permitted exactly if it follows those four rules, so the search leaves out no other.
+// Whether the search sees a neighbour as the promises do, as far as any rule minds.
+spec fn agree(minded: Minded, neighbour: Neighbour, side: Side) -> Bool {
+  (not minded.words or (neighbour != :other) == side.is_word)
+    and (not minded.digits or (neighbour == :digit) == side.is_digit)
+}
+
+// A plan is permitted exactly if it follows these four rules, so the search leaves out no other.
+// `outer` is for the induction, and is `Sides {}` for the user's text.
 pub proof fn permitted_exactly(
   alphabet: Alphabet,
   rules: [Rule],
-  before: Char?,
-  word_before: Bool,
   text: Passage,
-  after: Char?,
-  word_after: Bool,
+  outer: Sides,
   plan: Plan,
 ) {
   require text.following is none
-  require if minded_by(rules).words {
-    (text.edges.before != :other) == word_before and (text.edges.after != :other) == word_after
-  }
-
-  require if minded_by(rules).digits {
-    (text.edges.before == :digit) == is_digit(before)
-      and (text.edges.after == :digit) == is_digit(after)
-  }
-
+  require agree(minded_by(rules), text.edges.before, outer.before)
+  require agree(minded_by(rules), text.edges.after, outer.after)
   claim plan.is_permitted(alphabet, rules, text)
-    == (keeps_words_whole(rules, word_before, text.chars, word_after, plan)
-      and keeps_clear_of_digits(rules, before, text.chars, after, plan)
+    == (keeps_words_whole(rules, text.chars, outer, plan)
+      and keeps_clear_of_digits(rules, text.chars, outer, plan)
       and catches_only_strays(alphabet, rules, text.chars, plan)
       and spares(rules, text.protected, plan))
 
   if plan is :changed(change) and matches(rules, change.rule, text.chars, change.at) {
-    end = change.at + rules[change.rule].from.size()
-    left = text.chars.get(change.at - 1) else before
-    right = text.chars.get(end) else after
-    word_left = is_word(text.chars, change.at - 1, word_before)
-    word_right = is_word(text.chars, end, word_after)
+    sides = sides_of(text.chars, outer, change.at, change.at + rules[change.rule].from.size())
     replacement = change.use_in(rules, text).replacement(rules)
-    permitted_exactly(
-      alphabet, rules, left, word_left, replacement, right, word_right, change.inner,
-    )
-    permitted_exactly(alphabet, rules, before, word_before, text, after, word_after, change.rest)
-    nothing_to_spare(rules, left, replacement.chars, right, change.inner)
+    permitted_exactly(alphabet, rules, replacement, sides, change.inner)
+    permitted_exactly(alphabet, rules, text, outer, change.rest)
+    nothing_to_spare(rules, change.inner)
   }
 }
 
-proof fn nothing_to_spare(rules: [Rule], before: Char?, text: [Char], after: Char?, plan: Plan) {
-  claim if keeps_clear_of_digits(rules, before, text, after, plan) { spares(rules, [], plan) }
-}
+// A replacement has no protected characters, so any plan spares them.
+proof fn nothing_to_spare(rules: [Rule], plan: Plan) { claim spares(rules, [], plan) }
 
 // No change overlaps a run of protected characters, so each is before it or after it. This is by
 // induction on the plan.
@@ -99,7 +89,7 @@ pub proof fn pieces_are_kept(
   require plan.is_valid(rules, text.chars, 0), plan.is_permitted(alphabet, rules, text)
   claim keeps_pieces(rules, pieces, plan)
 
-  permitted_exactly(alphabet, rules, none, false, text, none, false, plan)
+  permitted_exactly(alphabet, rules, text, Sides {}, plan)
   prove every index in 0..pieces.size { keeps_piece(rules, pieces, index, plan) } by {
     keeping_a_piece(rules, pieces, index, plan)
   }

@@ -26,19 +26,22 @@ pub data Entry {
 
 // These are all the digits, letters and marks among the models' symbols.
 fn is_digit(char: Char) -> Bool { char is '1' | '٣' }
-fn is_letter_like(char: Char) -> Bool { char is 'a'..='z' | 'é' | '\u{301}' or is_digit(char) }
+
+fn is_letter_mark_or_digit(char: Char) -> Bool {
+  char is 'a'..='z' | 'é' | '\u{301}' or is_digit(char)
+}
 
 // The roles in the whole text, or in one replacement as it's listed.
 fn roles_in(text: Str) -> List<Role> {
   chars = text.char_list()
   var roles = chars.map(char => Role {
-    is_word: is_letter_like(char) or char == '\u{ad}',
+    is_word: is_letter_mark_or_digit(char) or char == '\u{ad}',
     is_digit: is_digit(char),
   })
 
   for at in 1..chars.size - 1 {
     sides = [chars[at - 1], chars[at + 1]]
-    if chars[at] is '\'' | '’' and sides.all(is_letter_like) { roles[at].is_word = true }
+    if chars[at] is '\'' | '’' and sides.all(is_letter_mark_or_digit) { roles[at].is_word = true }
     if chars[at] is '.' | ',' and sides.all(is_digit) { roles[at].is_word = true }
   }
 
