@@ -1,21 +1,21 @@
 // Rewrites text for a device with a limited character set, choosing the least damaging
-// substitutions that fit a length budget.
+// substitutions that fit a length budget. What it promises is in src/promises.stet.
 
 pub module
 
+part src/promises, src/promises_proof
+
+import unicode
 import ./src/alphabet as alphabets
 import ./src/frontiers { Candidate, too_large }
 import ./src/obstacle { catch_all_gets_past, find_obstacle }
-import ./src/passages { Passage, chars_of, flags_of }
-import ./src/plans { Plan }
-import ./src/promises {
-  Sides, catches_only_strays, is_digit, keeps_clear_of_digits, keeps_pieces, keeps_words_whole,
-  permitted_exactly, pieces_are_kept,
-}
+import ./src/passages { Edges, Neighbour, Passage, chars_of, flags_of }
+import ./src/plans { Change, Plan }
 import ./src/rulebook { Rulebook }
-import ./src/rules { Rule }
+import ./src/rules { Rule, matches }
 import ./src/search { search }
 import ./src/substitutions as listing { is_bad }
+import ./src/uses { Minded, minded_by }
 
 pub type Alphabet = alphabets.Alphabet
 pub type Substitution = listing.Substitution
@@ -234,120 +234,4 @@ fn Fitter.choose(self, text: Passage, budget: Int) -> Candidate fails FitError {
 
 fn least_damaged(frontier: [Candidate]) -> read Candidate? {
   frontier.min_by(each => (each.cost.penalty, each.cost.width))
-}
-
-// What `fit` and `fit_pieces` promise of an answer.
-spec fn Fitter.is_best_fit(self, text: Passage, budget: Int, fitted: Fitted) -> Bool {
-  // It uses only allowed characters, and never exceeds the budget.
-  is_within_budget = @alphabet.measure(fitted.text) == fitted.width and fitted.width <= budget
-
-  // It comes from the text by listed substitutions, and its penalty is the sum of theirs.
-  is_a_version = any plan: Plan { @gives(text, plan, fitted) }
-
-  // No other choice fits with a lower total penalty.
-  is_least_damaged = @costs_at_least(text, budget, fitted.penalty)
-
-  // Text that's already allowed and within the budget comes back unchanged. Of any other, no
-  // version with so low a penalty is narrower.
-  is_unchanged_or_narrowest = if @fits_as_it_is(text, budget) {
-    fitted.text.char_list() == text.chars and fitted.penalty == 0
-  } else {
-    @is_narrowest(text, fitted.penalty, fitted.width)
-  }
-
-  is_within_budget and is_a_version and is_least_damaged and is_unchanged_or_narrowest
-}
-
-// What they promise of a failure: it tells the truth, and the text didn't fit as it was.
-spec fn Fitter.is_true_refusal(self, text: Passage, budget: Int, problem: FitError) -> Bool {
-  not @fits_as_it_is(text, budget) and match problem {
-    :too_long(smallest) => smallest > budget and @needs_exactly(text, smallest)
-    :unwritable(found) =>
-      @is_unwritable(text) and @is_stopped_by(text, found) and @is_beyond_catch_all(text, found)
-    :overflow => not @is_unwritable(text) and @is_too_large_to_count(text, budget)
-  }
-}
-
-// The promises are written in these terms. A Plan is any choice of substitutions.
-
-// Whether the plan turns the text into this answer. No step of it may use a whole-word substitution
-// next to a word character, the catch-all on a character that's allowed, or an empty catch-all next
-// to a digit.
-spec fn Fitter.gives(self, text: Passage, plan: Plan, fitted: Fitted) -> Bool {
-  @can_write(text, plan)
-    and keeps_words_whole(@book.rules, text.chars, Sides {}, plan)
-    and catches_only_strays(@alphabet, @book.rules, text.chars, plan)
-    and keeps_clear_of_digits(@book.rules, text.chars, Sides {}, plan)
-    and fitted.text.char_list() == plan.output(@book.rules, text.chars, 0)
-    and fitted.penalty == plan.penalty(@book.rules)
-}
-
-spec fn Fitter.fits_as_it_is(self, text: Passage, budget: Int) -> Bool {
-  @alphabet.allows(text.chars) and @alphabet.width(text.chars) <= budget
-}
-
-spec fn Fitter.can_write(self, text: Passage, plan: Plan) -> Bool {
-  plan.writes(@alphabet, @book.rules, text, 0)
-}
-
-spec fn Fitter.width(self, text: Passage, plan: Plan) -> Int {
-  @alphabet.width(plan.output(@book.rules, text.chars, 0))
-}
-
-spec fn Fitter.is_unwritable(self, text: Passage) -> Bool {
-  not plans.is_writable(@alphabet, @book.rules, text)
-}
-
-// Whether this is the character after the longest start of the text that can be written.
-spec fn Fitter.is_stopped_by(self, text: Passage, found: Obstacle) -> Bool {
-  0 <= found.position < text.chars.size
-    and text.chars[found.position] == found.char
-    and not @is_unwritable(text.up_to(found.position))
-    and every end in found.position + 1..=text.chars.size { @is_unwritable(text.up_to(end)) }
-}
-
-// With a catch-all, a character stops the text only if it isn't allowed, and either it's protected
-// or deleting it might change a number.
-spec fn Fitter.is_beyond_catch_all(self, text: Passage, found: Obstacle) -> Bool {
-  index = @book.catch_all() else return true
-  is_protected = text.protected.get(found.position) == true
-  is_empty = @book.rules[index].to.is_empty()
-  is_by_digit = is_digit(text.chars, found.position - 1) or is_digit(text.chars, found.position + 1)
-  @alphabet.width_of(found.char) is none and (is_protected or (is_empty and is_by_digit))
-}
-
-// Whether every version is too wide to count, or else some fit, but all have too much penalty.
-spec fn Fitter.is_too_large_to_count(self, text: Passage, budget: Int) -> Bool {
-  @needs_at_least(text, too_large)
-    or (not @needs_at_least(text, budget + 1) and @costs_at_least(text, budget, too_large))
-}
-
-spec fn Fitter.needs_at_least(self, text: Passage, units: Int) -> Bool {
-  every plan: Plan {
-    if @can_write(text, plan) { @width(text, plan) >= units }
-  }
-}
-
-spec fn Fitter.needs_exactly(self, text: Passage, units: Int) -> Bool {
-  @needs_at_least(text, units)
-    and any plan: Plan { @can_write(text, plan) and @width(text, plan) == units }
-}
-
-// Whether every version that fits has at least this penalty. One that's 2^63 - 1 units wide doesn't
-// count as fitting.
-spec fn Fitter.costs_at_least(self, text: Passage, budget: Int, penalty: Int) -> Bool {
-  every plan: Plan {
-    if @can_write(text, plan) and @width(text, plan) <= min(budget, too_large - 1) {
-      plan.penalty(@book.rules) >= penalty
-    }
-  }
-}
-
-// Whether every version with at most this penalty takes at least this many units.
-spec fn Fitter.is_narrowest(self, text: Passage, penalty: Int, units: Int) -> Bool {
-  every plan: Plan {
-    if @can_write(text, plan) and plan.penalty(@book.rules) <= penalty {
-      @width(text, plan) >= units
-    }
-  }
 }

@@ -1,6 +1,6 @@
 // Proves that a valid and permitted plan keeps the promises. Nothing here has to be trusted.
 
-part of promises
+part of fitter
 
 // Whether the search sees a neighbour as the promises do, as far as any rule minds.
 spec fn agree(minded: Minded, neighbour: Neighbour, side: Side) -> Bool {
@@ -10,7 +10,7 @@ spec fn agree(minded: Minded, neighbour: Neighbour, side: Side) -> Bool {
 
 // A plan is permitted exactly if it follows these four rules, so the search leaves out no other.
 // `outer` is for the induction, and is `Sides {}` for the user's text.
-pub proof fn permitted_exactly(
+proof fn permitted_exactly(
   alphabet: Alphabet,
   rules: [Rule],
   text: Passage,
@@ -77,7 +77,7 @@ proof fn keeping_a_piece(rules: [Rule], pieces: [Piece], index: Int, plan: Plan)
 proof fn a_flag_each(pieces: [Piece]) { claim flags_of(pieces).size == chars_of(pieces).size }
 
 // A plan that's permitted for the joined pieces keeps the protected ones.
-pub proof fn pieces_are_kept(
+proof fn pieces_are_kept(
   alphabet: Alphabet,
   rules: [Rule],
   pieces: [Piece],
