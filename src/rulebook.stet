@@ -51,6 +51,9 @@ pub fn Rulebook.new(take rules: List<Rule>) -> Rulebook {
 
 // Returns the index of the catch-all's rule, if there is one.
 pub fn Rulebook.catch_all(self) -> Size? {
+  claim every index, rule in @rules { rule.is_catch_all() == (result == index) }
+  claim if result is some(index) { index < @rules.size }
+
   last = try @rules.last()
   if last.is_catch_all() { @rules.size - 1 } else { none }
 }
